@@ -37,3 +37,11 @@ pub table CountUnit | weight: WeightUnit {
   lb                | :lb
   kg                | :kg
 }
+
+pub type Money = Decimal(4)
+pub type Amount = Money where 0 < it < 1_000_000_000
+
+pub type Factor = Decimal(8)
+
+// What one unit of a currency is worth in the farm's own.
+pub type Rate = Factor where 0 < it < 1_000_000_000

@@ -1,0 +1,109 @@
+// What an offer says, and what that comes to in live animals.
+import ./measures {
+  Amount, Count, CountUnit, Glaze, Money, Quantity, Rate, WeightUnit, Yield, whole,
+}
+import ./sizing { Grade, Sizing }
+
+pub data Cut { code: Text, meaning: Text, cut_yield: Yield, usual_unit: CountUnit? }
+
+// A word that describes the goods and changes no figure, such as IQF.
+pub data Term { code: Text, meaning: Text }
+
+pub data Currency { code: Text, rate: Rate }
+
+// Whether something is weighed with its ice on.
+pub type Basis = glazed | deglazed
+
+// A carton of equal blocks or bags, such as 6x1.8kg.
+pub data Pack { blocks: Count, quantity: Quantity, unit: WeightUnit }
+
+pub data Packing {
+  pack: Pack? = none,
+  glaze: Glaze = 0,
+  weighed: Basis = :glazed,    // for the pack and the price
+  counted: Basis = :deglazed,  // for the grade
+  terms: List<Term> = [],
+}
+
+// What a price buys.
+pub type Lot = weight(WeightUnit) | block(Pack) | carton(Pack)
+
+pub data Price { amount: Amount, currency: Currency, lot: Lot }
+
+pub data Offer { cut: Cut, grade: Grade, count_unit: CountUnit?, packing: Packing, price: Price? }
+
+// A Quantity is in thousandths, so a picogram measures any lot exactly.
+fn Lot.picograms(self) -> i128 {
+  match self {
+    :weight(unit) => i128(unit.nanograms) * 1000
+    :block(pack) => i128(pack.unit.nanograms) * pack.quantity.units
+    :carton(pack) => i128(pack.unit.nanograms) * pack.quantity.units * pack.blocks
+  }
+}
+
+fn Packing.ice(self, basis: Basis) -> Glaze {
+  match basis {
+    :glazed => @glaze
+    :deglazed => 0
+  }
+}
+
+// The shrimp in a lot, in ten-thousandths of a picogram.
+fn Packing.shrimp_in(self, lot: Lot) -> i128 {
+  // The shrimp and the ice add up to the stated weight, unless that already leaves the ice out.
+  claim if @weighed is :glazed {
+    result + lot.picograms() * @glaze.units == lot.picograms() * 10_000
+  } else {
+    result == lot.picograms() * 10_000
+  }
+
+  claim result >= 1
+
+  lot.picograms() * (whole - @ice(@weighed).units)
+}
+
+// The shrimp in a carton. It's rounded down, so that not even a gram of ice is counted.
+pub fn Packing.shrimp_grams(self, pack: Pack) -> i128 {
+  claim 0 <= @shrimp_in(:carton(pack)) - result * shrimp_gram < shrimp_gram
+
+  @shrimp_in(:carton(pack)) / shrimp_gram
+}
+
+// A gram, in the units of `shrimp_in`.
+const shrimp_gram = 10_000_000_000_000_000
+
+// Returns none if the count unit is unknown.
+pub fn Offer.sizing(self) -> Sizing? {
+  claim (result is none) == (@count_unit is none)
+  claim if result is some(sizing) {
+    sizing.grade == @grade
+      and @count_unit == sizing.unit
+      and sizing.cut_yield == @cut.cut_yield
+      and sizing.ice == if @packing.counted is :glazed { @packing.glaze } else { 0 }
+  }
+
+  Sizing {
+    grade: @grade,
+    unit: try @count_unit,
+    cut_yield: @cut.cut_yield,
+    ice: @packing.ice(@packing.counted),
+  }
+}
+
+// What `price` pays for the product of one live kilogram, in the farm's currency. Returns none if
+// that's too large for Money.
+pub fn Offer.per_live_kilogram(self, price: Price) -> Money? {
+  // It's the nearest Money to: amount × rate × yield ÷ the kilograms of shrimp in the lot.
+  spec paid =
+    price.amount.units * price.currency.rate.units * @cut.cut_yield.units * 1000 * shrimp_gram
+  spec shrimp = @packing.shrimp_in(price.lot) * 100_000_000 * 10_000
+  claim if result is some(live) { -shrimp <= 2 * (live.units * shrimp - paid) <= shrimp }
+  claim if result is none { paid >= shrimp * Int.max_value() }
+
+  scale = 10_000_000  // the picograms in a kilogram, over the units in a Rate of 1
+  value = i128(price.amount.units) * price.currency.rate.units * @cut.cut_yield.units
+  units = try value.mul_div(scale, @packing.shrimp_in(price.lot), :half_up)
+  prove value >= 0 and units >= 0
+  prove 2 * (units * shrimp - paid) <= shrimp
+  Money.units(try Int.of(units))
+}
