@@ -1,0 +1,112 @@
+// Splits input into lines and words. The farm file, offers and samples are all read this way.
+import unicode
+import ./measures { Count, Percent }
+import ./sizing { Grade }
+
+// Why a line can't be read.
+pub data Unreadable { reason: Text }
+
+// The same, for a line of a file that's no use unless all of it can be read.
+pub data BadLine { number: Int, reason: Text }
+
+pub data Line { number: Int, text: Text }
+
+// The lines of a file, apart from blank ones and those that begin with #.
+pub fn content_lines(text: Str) -> List<Line> {
+  var lines = List<Line>()
+  for index, raw in text.trim_prefix("\u{feff}").lines() {
+    line = unicode.trim(raw)
+    if line.is_empty() or line.starts_with("#") { continue }
+    lines.push(Line { number: index + 1, text: line })
+  }
+
+  lines
+}
+
+type Kind = space | number | letter | symbol
+
+// A comma stays inside a number, so that 9,50 is refused and not read as 9 and then 50.
+fn kind_of(c: Char, follows_number: Bool, precedes_digit: Bool) -> Kind {
+  if c.is_digit() or (c is '.' | ',' and follows_number and precedes_digit) { return :number }
+  if c.is_space() or (c == '.' and not precedes_digit) { return :space }
+  if unicode.is_letter(c) { :letter } else { :symbol }
+}
+
+// Splits text into numbers, runs of letters and single symbols, in lower case.
+pub fn split(text: Str) -> List<Text> {
+  chars = unicode.lower(text).char_list()
+  var words = List<Text>(), previous = Kind.space
+  for index, c in chars {
+    precedes_digit = chars.get(index + 1) is some(next) and next.is_digit()
+    kind = kind_of(c, previous is :number, precedes_digit)
+    if kind is not :space {
+      if kind != previous or kind is :symbol { words.push("") }
+      words[words.size - 1].push_char(c)
+    }
+
+    previous = kind
+  }
+
+  words
+}
+
+pub fn is_number(word: Str) -> Bool { word.get(0) is some(first) and first.is_digit() }
+
+// The words of a line that haven't been read yet.
+pub type Words { items: List<Text>, at: Size = 0 }
+
+pub fn Words.new(take items: List<Text>) -> Words { Words { items } }
+
+pub fn Words.is_at_end(self) -> Bool { @at >= @items.size }
+
+// Past the end of the line, the word is empty.
+pub fn Words.peek(self, ahead: Size = 0) -> Str {
+  if @at + ahead < @items.size { @items[@at + ahead] } else { "" }
+}
+
+pub fn Words.skip(edit self) { @at += 1 }
+
+// Reads the next word if it's one of `choices`.
+pub fn Words.eat(edit self, choices: [Str]) -> Bool {
+  is_found = choices.has(@peek())
+  if is_found { @skip() }
+  is_found
+}
+
+// The failure for when the next word isn't what's `wanted`.
+pub fn Words.expected(self, wanted: Str) -> Unreadable {
+  found = if @is_at_end() { "nothing" } else { "\"{@peek()}\"" }
+  Unreadable { reason: "expected {wanted}, but found {found}" }
+}
+
+pub fn Words.read_count(edit self) -> Count {
+  wanted = "a whole number from 1 to 999999999"
+  number = @peek().to_int() else fail @expected(wanted)
+  count = Count.of(number) else fail @expected(wanted)
+  @skip()
+  count
+}
+
+pub fn Words.read_percent(edit self) -> Percent {
+  percent = Percent.read(@peek()) else fail @expected("a percentage with at most 2 decimals")
+  @skip()
+  if not @eat(["%"]) { fail @expected("%") }
+  percent
+}
+
+// Reads 21/25, 21-25, U/15, U-15 or U15.
+pub fn Words.read_grade(edit self) -> Grade {
+  if @eat(["u"]) {
+    _ = @eat(["/", "-"])
+    return Grade { fewest: none, most: @read_count() }
+  }
+
+  fewest = @read_count()
+  if not @eat(["/", "-"]) { fail @expected("the / of a grade") }
+  most = @read_count()
+  if fewest > most {
+    fail Unreadable { reason: "the grade {fewest}/{most} runs backward" }
+  }
+
+  Grade { fewest, most }
+}

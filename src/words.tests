@@ -1,0 +1,29 @@
+test "words need no spaces between them" {
+  expect split("HLSO21/25 6x1.8kg") == ["hlso", "21", "/", "25", "6", "x", "1.8", "kg"]
+  expect split("Cola\u{a0}€9/lb.") == ["cola", "€", "9", "/", "lb"]
+}
+
+test "a doubtful number is never split into good ones" {
+  expect split("9,50") == ["9,50"]
+  expect split("9, 50") == ["9", ",", "50"]
+  expect split(".5") == [".", "5"]
+}
+
+test "lines keep their numbers past comments and blanks" {
+  expect content_lines("\u{feff}# note\r\n\r\n a \r\n") == [Line { number: 3, text: "a" }]
+}
+
+fn grade_in(text: Str) -> Grade {
+  var words = Words(split(text))
+  words.read_grade()
+}
+
+test "a grade reads back from its code" (grade: Grade) { expect grade_in(grade.code()) == grade }
+
+test "other spellings of a grade, and bad ones" {
+  expect grade_in("21-25").code() == "21/25"
+  expect grade_in(each("U15", "u-15")).code() == "U/15"
+  expect grade_in(each("25/21", "0/5", "21", "21/", "2.5/3", "1/1000000000")) fails Unreadable {
+    ..,
+  }
+}
