@@ -1,0 +1,33 @@
+# A sample farm file. The yields and the rate are only illustrations, so put in your own.
+
+# The farm's own currency, and what one unit of each other currency is worth in it.
+currency USD
+currency EUR = 1.08
+
+# cut CODE = YIELD% [per lb | per kg]: MEANING
+# The unit is the one that the cut is counted in when an offer doesn't say.
+cut HOSO = 100% per kg: head on, shell on
+cut HLSO = 65% per lb: headless, shell on
+cut PDTO = 56% per lb: peeled and deveined, tail on
+cut P&D = 52% per lb: peeled and deveined, tail off
+cut PUD = 54%: peeled, not deveined
+
+# Words that describe the goods and change no figure.
+term IQF = individually quick frozen
+term BQF = block frozen
+term vannamei = whiteleg shrimp
+
+# Other spellings of anything above, or of the built-in words.
+alias $ = USD
+alias US$ = USD
+alias € = EUR
+alias H/L = HLSO
+alias head on = HOSO
+alias PD = P&D
+alias PD tail on = PDTO
+alias GLZ = glaze
+alias NW = net weight
+alias FC = frozen count
+alias RC = real count
+alias MC = carton
+alias kilo = kg

@@ -1,0 +1,145 @@
+// The farm's abbreviations and yield table. Each line of its file is `KIND NAME = VALUE`.
+import unicode
+import ./measures { CountUnit, Factor, Rate, Yield }
+import ./offer { Currency, Cut, Term }
+import ./words { BadLine, Unreadable, Words, content_lines, is_number, split }
+
+// The words that shorthand.stet reads by itself.
+const built_in = Set.of(
+  split(
+    "g kg kgs oz lb lbs per pcs pieces ct count u x × % glaze glazed no net gross weight frozen real"
+      + " block bag carton @ / - , ; : ( )"
+  )
+)
+
+pub type Meaning = cut(Cut) | term(Term) | currency(Currency) | alias(List<Text>)
+
+// A name may be several words, such as P&D. Its key is those words, joined by spaces.
+pub type Vocabulary { meanings: Map<Text, Meaning> = Map(), longest_name: Size = 1 }
+
+pub data Farm { vocabulary: Vocabulary, currency: Currency }
+
+// What a word from `words_of` stands for.
+pub fn Vocabulary.meaning(self, word: Str) -> read Meaning? { @meanings.get(word) }
+
+// Splits text into words, with each of the farm's names as one word, and each alias spelled out.
+pub fn Vocabulary.words_of(self, text: Str) -> List<Text> {
+  raw = split(text)
+  var expanded = List<Text>(), at = 0
+  while at < raw.size {
+    size = @name_size(raw[at..])
+    key = raw[at..at + size].join(" ")
+    if @meanings.get(key) is some(:alias(full)) {
+      expanded.extend(full)
+    } else {
+      expanded.push(key)
+    }
+
+    at += size
+  }
+
+  expanded
+}
+
+// How many words make up the longest name that `raw` begins with, or else 1.
+fn Vocabulary.name_size(self, raw: [Text]) -> Int {
+  var size = min(@longest_name, raw.size)
+  while size > 1 and not @meanings.has(raw[..size].join(" ")) { size -= 1 }
+  size
+}
+
+fn is_built_in(word: Str) -> Bool { is_number(word) or built_in.has(word) }
+
+fn Vocabulary.define(edit self, name: Str, take meaning: Meaning) {
+  parts = split(name)
+  if parts.is_empty() { fail Unreadable { reason: "the name is missing" } }
+  if parts.all(word => is_built_in(word)) {
+    fail Unreadable { reason: "\"{name}\" is built in, and can't be redefined" }
+  }
+
+  key = parts.join(" ")
+  if @meanings.has(key) { fail Unreadable { reason: "\"{name}\" is defined twice" } }
+  @meanings[key] = meaning
+  @longest_name = max(@longest_name, parts.size)
+}
+
+fn Vocabulary.read_alias(self, value: Str) -> List<Text> {
+  full = @words_of(value)
+  if full.is_empty() { fail Unreadable { reason: "the alias stands for nothing" } }
+  if full.first_where(word => not is_built_in(word) and not @meanings.has(word)) is some(unknown) {
+    fail Unreadable { reason: "\"{unknown}\" isn't defined above this line" }
+  }
+
+  full
+}
+
+fn read_meaning(text: Str?) -> Text {
+  meaning = unicode.trim(text else "")
+  if meaning.is_empty() { fail Unreadable { reason: "the meaning is missing" } }
+  meaning
+}
+
+// Reads `65% per lb: headless, shell on`, where the unit may be left out.
+fn read_cut(code: Str, value: Str) -> Cut {
+  (figures, meaning) = value.cut(':')
+  var line = Words(split(figures))
+  cut_yield = Yield.of(line.read_percent())
+    else fail Unreadable { reason: "a yield must be above 0% and at most 100%" }
+
+  var usual_unit: CountUnit? = none
+  if line.eat(["per", "/"]) {
+    unit = CountUnit.from_name(line.peek()) else fail line.expected("lb or kg")
+    usual_unit = unit
+    line.skip()
+  }
+
+  if not line.is_at_end() { fail line.expected("a colon and the cut's meaning") }
+  Cut { code, meaning: read_meaning(meaning), cut_yield, usual_unit }
+}
+
+fn read_rate(value: Str) -> Rate {
+  bad = Unreadable { reason: "a rate must be above 0 and below a billion, with at most 8 decimals" }
+  factor = Factor.read(unicode.trim(value)) else fail bad
+  Rate.of(factor) else fail bad
+}
+
+// A farm whose file is still being read.
+type Draft { vocabulary: Vocabulary = Vocabulary {}, currency: Currency? = none }
+
+// The currency that has no rate is the farm's own.
+fn Draft.add_currency(edit self, code: Str, rate: Str?) {
+  currency = Currency { code, rate: if rate is some(text) { read_rate(text) } else { 1 } }
+  if rate is none {
+    if @currency is some(own) {
+      fail Unreadable { reason: "{code} needs its rate in {own.code}" }
+    }
+
+    @currency = currency
+  }
+
+  @vocabulary.define(code, :currency(currency))
+}
+
+fn Draft.add_line(edit self, line: Str) {
+  (head, value) = line.cut('=')
+  kind = head.words().first() else ""
+  name = unicode.trim(head.trim_prefix(kind))
+  match kind {
+    "currency" => @add_currency(name, value)
+    "cut" => @vocabulary.define(name, :cut(read_cut(name, value else "")))
+    "term" => @vocabulary.define(name, :term(Term { code: name, meaning: read_meaning(value) }))
+    "alias" => @vocabulary.define(name, :alias(@vocabulary.read_alias(value else "")))
+    else => fail Unreadable { reason: "a line must begin with currency, cut, term or alias" }
+  }
+}
+
+pub fn Farm.parse(text: Str) -> Farm {
+  var draft = Draft {}
+  for line in content_lines(text) {
+    draft.add_line(line.text) catch e { fail BadLine { number: line.number, reason: e.reason } }
+  }
+
+  currency = draft.currency
+    else fail Unreadable { reason: "it needs the farm's own currency, as in \"currency USD\"" }
+  Farm { vocabulary: draft.vocabulary, currency }
+}
