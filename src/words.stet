@@ -1,6 +1,6 @@
 // Splits input into lines and words. The farm file, offers and samples are all read this way.
 import unicode
-import ./measures { Count, Percent }
+import ./measures { Count, Percent, Quantity, Thousandths }
 import ./sizing { Grade }
 
 // Why a line can't be read.
@@ -64,7 +64,7 @@ pub fn Words.peek(self, ahead: Size = 0) -> Str {
   if @at + ahead < @items.size { @items[@at + ahead] } else { "" }
 }
 
-pub fn Words.skip(edit self) { @at += 1 }
+pub fn Words.skip(edit self, count: Size = 1) { @at += count }
 
 // Reads the next word if it's one of `choices`.
 pub fn Words.eat(edit self, choices: [Str]) -> Bool {
@@ -85,6 +85,14 @@ pub fn Words.read_count(edit self) -> Count {
   count = Count.of(number) else fail @expected(wanted)
   @skip()
   count
+}
+
+pub fn Words.read_quantity(edit self) -> Quantity {
+  wanted = "a weight such as 1.8, above 0 and below a billion, with at most 3 decimals"
+  number = Thousandths.read(@peek()) else fail @expected(wanted)
+  quantity = Quantity.of(number) else fail @expected(wanted)
+  @skip()
+  quantity
 }
 
 pub fn Words.read_percent(edit self) -> Percent {
