@@ -1,0 +1,10 @@
+import ./helpers { example_farm }
+
+fn reading_of(text: Str) -> Reading { read_entries(example_farm(), text)[0].reading }
+
+test "a buyer's name is passed over" { expect reading_of("Nord A/S 2: HLSO 21/25") is :offer(_) }
+
+test "glaze before a colon isn't taken for a name" {
+  line = each("20% GLZ: HLSO 21/25", "HLSO 21/25 glaze: 20%", "HLSO: 21/25 20% glaze")
+  expect reading_of(line) is :offer(found) and found.packing.glaze == 20
+}

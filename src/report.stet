@@ -1,0 +1,99 @@
+// Words the results. Text from a file always goes through `format_table`, which disarms any control
+// characters in it.
+import unicode { format_table }
+import ./entries { Entry }
+import ./farm { Farm }
+import ./offer { Offer, Packing, Price }
+import ./sizing { Sizing }
+
+fn number<D: Decimal>(value: D) -> Text { value.text().without_trailing_zeros() }
+
+fn paragraph(text: Str) -> Text { format_table([[text]], []) }
+
+// Spells out each offer.
+pub fn decoded(farm: Farm, entries: [Entry]) -> Text {
+  entries.map(entry => decoded_entry(farm, entry)).join("\n")
+}
+
+fn decoded_entry(farm: Farm, entry: Entry) -> Text {
+  rows: List<List<Text>> = match entry.reading {
+    :offer(offer) => offer_rows(farm, offer)
+    :unreadable(reason) => [["  FLAGGED", reason]]
+  }
+
+  paragraph("Line {entry.line}: {entry.text}") + format_table(rows, [])
+}
+
+fn offer_rows(farm: Farm, offer: Offer) -> List<List<Text>> {
+  var rows: List<List<Text>> = [
+    ["  cut", "{offer.cut.meaning} ({number(offer.cut.cut_yield)}% of the live weight)"],
+    ["  size", size_in_words(offer)],
+  ]
+  rows.append(packing_rows(offer.packing))
+  if offer.price is some(price) {
+    rows.push(["  price", price_in_words(price)])
+    rows.push([
+      "  live price",
+      match offer.per_live_kilogram(price) {
+        some(live) => "{farm.currency.code} {live} per kg"
+        none => too_large
+      },
+    ])
+  }
+
+  rows.push(match offer.sizing() {
+    some(sizing) => ["  live weight", "{live_weight(sizing)} per animal"]
+    none => ["  FLAGGED", unknown_unit]
+  })
+
+  rows
+}
+
+const unknown_unit = "the count unit is unknown: ask whether it's per lb or per kg"
+const too_large = "the price is too large to work out"
+
+fn size_in_words(offer: Offer) -> Text {
+  start = if offer.grade.fewest is some(fewest) { "{fewest}" } else { "up" }
+  "{start} to {offer.grade.most} pieces" + match offer.count_unit {
+    some(:lb) => " per pound"
+    some(:kg) => " per kilogram"
+    none => ""
+  }
+}
+
+fn packing_rows(packing: Packing) -> List<List<Text>> {
+  var rows = List<List<Text>>()
+  if packing.pack is some(pack) {
+    blocks =
+      "{pack.blocks.with_noun("block", "blocks")} of {number(pack.quantity)} {pack.unit.name}"
+    grams = packing.shrimp_grams(pack)
+    kilograms = "{grams / 1000}.{Int(grams % 1000).zero_pad(3)}".without_trailing_zeros()
+    rows.push(["  packing", "{blocks}, with {kilograms} kg of shrimp in all"])
+  }
+
+  rows.push(["  glaze", glaze_in_words(packing)])
+  for term in packing.terms { rows.push(["  {term.code}", term.meaning]) }
+  rows
+}
+
+fn glaze_in_words(packing: Packing) -> Text {
+  if packing.glaze == 0 { return "none" }
+  weights = if packing.weighed is :glazed { "included in" } else { "on top of" }
+  counts = if packing.counted is :glazed { "with" } else { "without" }
+  "{number(packing.glaze)}% ice, {weights} the stated weight; pieces are counted {counts} it"
+}
+
+fn price_in_words(price: Price) -> Text {
+  "{price.currency.code} {number(price.amount)} per " + match price.lot {
+    :weight(unit) => unit.name
+    :block(_) => "block"
+    :carton(_) => "carton"
+  }
+}
+
+// The animals that the two ends of a grade come from.
+fn live_weight(sizing: Sizing) -> Text {
+  lightest = sizing.live_grams(sizing.grade.most)
+  fewest = sizing.grade.fewest else return "{lightest} g or more"
+  "{lightest} to {sizing.live_grams(fewest)} g"
+}
