@@ -4,6 +4,7 @@ import io
 import system
 import ./entries { read_entries }
 import ./farm { Farm }
+import ./ranking
 import ./report
 import ./words { BadLine, Unreadable }
 
@@ -15,6 +16,7 @@ data Options {
 
 type Command =
   | decode(offers: cli.FileOrDash?)  // spell out each offer in a file, or on standard input
+  | rank(offers: cli.FileOrDash?)    // rank offers by their price per live kilogram
 
 Options is cli.Cli { farm as "--farm FILE", command as "COMMAND" }
 
@@ -68,10 +70,16 @@ fn decode(farm: Farm, offers: Source) -> Outcome {
   }
 }
 
+fn rank(farm: Farm, offers: Source) -> Outcome {
+  ranked = ranking.rank(read_entries(farm, offers.text))
+  Outcome { output: report.ranked(farm, ranked), has_flags: not ranked.left_out.is_empty() }
+}
+
 fn run(options: Options) -> Outcome {
   farm = read_farm(options.farm)
   match options.command {
     :decode(offers) => decode(farm, read_operand(offers))
+    :rank(offers) => rank(farm, read_operand(offers))
   }
 }
 

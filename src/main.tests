@@ -47,6 +47,24 @@ test "decode flags what it can't read, and goes on" with scenarios {
   })
 }
 
+test "rank leaves out an offer whose count unit is unknown, however well it pays" with scenarios {
+  input = "A: HOSO 40/50 $5/kg\nB: PUD 41/50 $99/kg\nC: HLSO U/15 10% glaze $9/kg"
+  stdout = """
+    Rank  USD/live kg  Live weight         Line  Offer
+       1       6.5000  46.523 g or more       3  C: HLSO U/15 10% glaze $9/kg
+       2       5.0000  20.000 to 25.000 g     1  A: HOSO 40/50 $5/kg
+
+    FLAGGED, and left out of the ranking:
+      Line 2: B: PUD 41/50 $99/kg
+        the count unit is unknown: ask whether it's per lb or per kg
+
+    """
+  with_tool(() => {
+    expect run_command("rank", input: input) == CommandResult { exit_code: 1, stdout }
+    expect run_command("rank") == CommandResult { stdout: "There are no offers to rank.\n" }
+  })
+}
+
 test "a file that's missing or wrong ends the run with 2" with scenarios {
   with_tool(() => {
     expect run_command("decode x") == refused("x: no such file or folder")

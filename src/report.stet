@@ -4,6 +4,7 @@ import unicode { format_table }
 import ./entries { Entry }
 import ./farm { Farm }
 import ./offer { Offer, Packing, Price }
+import ./ranking { Flag, LeftOut, Ranking }
 import ./sizing { Sizing }
 
 fn number<D: Decimal>(value: D) -> Text { value.text().without_trailing_zeros() }
@@ -36,21 +37,27 @@ fn offer_rows(farm: Farm, offer: Offer) -> List<List<Text>> {
       "  live price",
       match offer.per_live_kilogram(price) {
         some(live) => "{farm.currency.code} {live} per kg"
-        none => too_large
+        none => explained(:price_too_large)
       },
     ])
   }
 
   rows.push(match offer.sizing() {
     some(sizing) => ["  live weight", "{live_weight(sizing)} per animal"]
-    none => ["  FLAGGED", unknown_unit]
+    none => ["  FLAGGED", explained(:unknown_count_unit)]
   })
 
   rows
 }
 
-const unknown_unit = "the count unit is unknown: ask whether it's per lb or per kg"
-const too_large = "the price is too large to work out"
+fn explained(flag: Flag) -> Text {
+  match flag {
+    :unreadable(reason) => reason
+    :unknown_count_unit => "the count unit is unknown: ask whether it's per lb or per kg"
+    :no_price => "no price is given"
+    :price_too_large => "the price is too large to work out"
+  }
+}
 
 fn size_in_words(offer: Offer) -> Text {
   start = if offer.grade.fewest is some(fewest) { "{fewest}" } else { "up" }
@@ -96,4 +103,38 @@ fn live_weight(sizing: Sizing) -> Text {
   lightest = sizing.live_grams(sizing.grade.most)
   fewest = sizing.grade.fewest else return "{lightest} g or more"
   "{lightest} to {sizing.live_grams(fewest)} g"
+}
+
+pub fn ranked(farm: Farm, ranking: Ranking) -> Text {
+  var rows: List<List<Text>> = [
+    ["Rank", "{farm.currency.code}/live kg", "Live weight", "Line", "Offer"],
+  ]
+  for index, bid in ranking.bids {
+    rows.push([
+      "{index + 1}",
+      "{bid.live_price}",
+      live_weight(bid.sizing),
+      "{bid.entry.line}",
+      bid.entry.text,
+    ])
+  }
+
+  listing: Text = if ranking.bids.is_empty() {
+    "There are no offers to rank.\n"
+  } else {
+    format_table(rows, [:right, :right, :left, :right])
+  }
+
+  listing + left_out_section(ranking.left_out)
+}
+
+fn left_out_section(left_out: [LeftOut]) -> Text {
+  if left_out.is_empty() { return "" }
+  var section = "\nFLAGGED, and left out of the ranking:\n"
+  for left in left_out {
+    section += paragraph("  Line {left.entry.line}: {left.entry.text}")
+    section += paragraph("    {explained(left.flag)}")
+  }
+
+  section
 }

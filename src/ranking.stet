@@ -1,0 +1,81 @@
+// Puts offers in order of what they pay per live kilogram.
+import ./entries { Entry }
+import ./measures { Money }
+import ./sizing { Sizing }
+
+// An offer that can be compared with others.
+pub data Bid { entry: Entry, sizing: Sizing, live_price: Money }
+
+pub type Flag = unreadable(reason: Text) | unknown_count_unit | no_price | price_too_large
+pub data LeftOut { entry: Entry, flag: Flag }
+
+pub data Ranking { bids: List<Bid>, left_out: List<LeftOut> }
+
+type Verdict = ranked(Bid) | flagged(LeftOut)
+
+// The figures that a bid is ranked and matched by are those of its own offer.
+pub spec fn Bid.is_faithful(self) -> Bool {
+  @entry.reading is :offer(offer)
+    and offer.sizing() == @sizing
+    and offer.price is some(price)
+    and offer.per_live_kilogram(price) == @live_price
+}
+
+pub spec fn lacks_count_unit(entry: Entry) -> Bool {
+  entry.reading is :offer(offer) and offer.count_unit is none
+}
+
+pub spec fn is_complete(entry: Entry) -> Bool {
+  entry.reading is :offer(offer)
+    and offer.count_unit is not none
+    and offer.price is some(price)
+    and offer.per_live_kilogram(price) is not none
+}
+
+fn judge(entry: Entry) -> Verdict {
+  offer = match entry.reading {
+    :offer(found) => found
+    :unreadable(reason) => return :flagged(LeftOut { entry, flag: :unreadable(reason) })
+  }
+
+  sizing = offer.sizing() else return :flagged(LeftOut { entry, flag: :unknown_count_unit })
+  price = offer.price else return :flagged(LeftOut { entry, flag: :no_price })
+  live_price =
+    offer.per_live_kilogram(price) else return :flagged(LeftOut { entry, flag: :price_too_large })
+  :ranked(Bid { entry, sizing, live_price })
+}
+
+// The best price comes first, and the earlier line wins a tie.
+pub fn rank(entries: [Entry]) -> Ranking {
+  // An offer whose count unit is unknown is flagged, and isn't ranked.
+  claim every entry in entries {
+    if lacks_count_unit(entry) {
+      result.left_out.has(LeftOut { entry, flag: :unknown_count_unit })
+    }
+  }
+
+  claim every bid in result.bids { bid.is_faithful() and not lacks_count_unit(bid.entry) }
+
+  // Every line is accounted for, and a complete offer is never left out.
+  claim result.bids.size + result.left_out.size == entries.size
+  claim every entry in entries {
+    result.bids.any(bid => bid.entry == entry) or result.left_out.any(left => left.entry == entry)
+  }
+
+  claim every left in result.left_out { not is_complete(left.entry) }
+
+  claim every i in 1..result.bids.size {
+    result.bids[i - 1].live_price >= result.bids[i].live_price
+  }
+
+  var bids = List<Bid>(), left_out = List<LeftOut>()
+  for entry in entries {
+    match judge(entry) {
+      :ranked(bid) => bids.push(bid)
+      :flagged(left) => left_out.push(left)
+    }
+  }
+
+  bids.sort_by(bid => -i128(bid.live_price.units))
+  Ranking { bids, left_out }
+}
