@@ -12,6 +12,11 @@ cut PDTO = 56% per lb: peeled and deveined, tail on
 cut P&D = 52% per lb: peeled and deveined, tail off
 cut PUD = 54%: peeled, not deveined
 
+# The grades that the farm sells each cut in, counted in the cut's usual unit.
+grades HLSO = U/15 16/20 21/25 26/30 31/35 36/40 41/50 51/60 61/70 71/90
+grades HOSO = 20/30 30/40 40/50 50/60 60/70 70/80 80/100
+grades PDTO = 16/20 21/25 26/30 31/40 41/50 51/60
+
 # Words that describe the goods and change no figure.
 term IQF = individually quick frozen
 term BQF = block frozen

@@ -2,6 +2,7 @@
 import unicode
 import ./measures { CountUnit, Factor, Rate, Yield }
 import ./offer { Currency, Cut, Term }
+import ./sizing { Grade }
 import ./words { BadLine, Unreadable, Words, content_lines, is_number, split }
 
 // The words that shorthand.stet reads by itself.
@@ -17,7 +18,21 @@ pub type Meaning = cut(Cut) | term(Term) | currency(Currency) | alias(List<Text>
 // A name may be several words, such as P&D. Its key is those words, joined by spaces.
 pub type Vocabulary { meanings: Map<Text, Meaning> = Map(), longest_name: Size = 1 }
 
-pub data Farm { vocabulary: Vocabulary, currency: Currency }
+// The grades that a cut is sold in, from the largest shrimp down.
+pub data Ladder { cut: Cut, unit: CountUnit, grades: List<Grade> }
+
+pub data Farm { vocabulary: Vocabulary, currency: Currency, ladders: List<Ladder> }
+
+// The ladder of the cut that's named, or else the first in the file.
+pub fn Farm.ladder(self, cut_name: Str?) -> Ladder {
+  name = cut_name else {
+    return @ladders.first() else fail Unreadable { reason: "the farm file lists no grades" }
+  }
+
+  cut = @vocabulary.cut_named(name)
+  @ladders.first_where(ladder => ladder.cut == cut)
+    else fail Unreadable { reason: "the farm file lists no grades for {cut.code}" }
+}
 
 // What a word from `words_of` stands for.
 pub fn Vocabulary.meaning(self, word: Str) -> read Meaning? { @meanings.get(word) }
@@ -46,6 +61,11 @@ fn Vocabulary.name_size(self, raw: [Text]) -> Int {
   var size = min(@longest_name, raw.size)
   while size > 1 and not @meanings.has(raw[..size].join(" ")) { size -= 1 }
   size
+}
+
+fn Vocabulary.cut_named(self, name: Str) -> Cut {
+  if @words_of(name) is [word] and @meanings.get(word) is some(:cut(cut)) { return cut }
+  fail Unreadable { reason: "\"{name}\" hasn't been defined as a cut" }
 }
 
 fn is_built_in(word: Str) -> Bool { is_number(word) or built_in.has(word) }
@@ -104,7 +124,11 @@ fn read_rate(value: Str) -> Rate {
 }
 
 // A farm whose file is still being read.
-type Draft { vocabulary: Vocabulary = Vocabulary {}, currency: Currency? = none }
+type Draft {
+  vocabulary: Vocabulary = Vocabulary {},
+  currency: Currency? = none,
+  ladders: List<Ladder> = [],
+}
 
 // The currency that has no rate is the farm's own.
 fn Draft.add_currency(edit self, code: Str, rate: Str?) {
@@ -120,6 +144,27 @@ fn Draft.add_currency(edit self, code: Str, rate: Str?) {
   @vocabulary.define(code, :currency(currency))
 }
 
+fn Draft.add_ladder(edit self, name: Str, value: Str) {
+  cut = @vocabulary.cut_named(name)
+  unit = cut.usual_unit
+    else fail Unreadable { reason: "{cut.code} has no unit to count its grades in" }
+  if @ladders.any(ladder => ladder.cut == cut) {
+    fail Unreadable { reason: "{cut.code} already has grades" }
+  }
+
+  var line = Words(split(value))
+  var grades: List<Grade> = [line.read_grade()]
+  while not line.is_at_end() {
+    _ = line.eat([","])
+    grades.push_unique(line.read_grade())
+  }
+
+  // Where grades overlap the first one wins, and that mustn't depend on the order in the file.
+  // 13/15 comes before U/15, which would otherwise leave it nothing.
+  grades.sort_by(grade => (grade.most, -(grade.fewest else 0)))
+  @ladders.push(Ladder { cut, unit, grades })
+}
+
 fn Draft.add_line(edit self, line: Str) {
   (head, value) = line.cut('=')
   kind = head.words().first() else ""
@@ -127,9 +172,12 @@ fn Draft.add_line(edit self, line: Str) {
   match kind {
     "currency" => @add_currency(name, value)
     "cut" => @vocabulary.define(name, :cut(read_cut(name, value else "")))
+    "grades" => @add_ladder(name, value else "")
     "term" => @vocabulary.define(name, :term(Term { code: name, meaning: read_meaning(value) }))
     "alias" => @vocabulary.define(name, :alias(@vocabulary.read_alias(value else "")))
-    else => fail Unreadable { reason: "a line must begin with currency, cut, term or alias" }
+    else => fail Unreadable {
+      reason: "a line must begin with currency, cut, grades, term or alias",
+    }
   }
 }
 
@@ -141,5 +189,5 @@ pub fn Farm.parse(text: Str) -> Farm {
 
   currency = draft.currency
     else fail Unreadable { reason: "it needs the farm's own currency, as in \"currency USD\"" }
-  Farm { vocabulary: draft.vocabulary, currency }
+  Farm { vocabulary: draft.vocabulary, currency, ladders: draft.ladders }
 }

@@ -41,9 +41,18 @@ test "a mistake in the file is refused, with its line" {
   expect refusal("alias B =") == "the alias stands for nothing"
   expect refusal("currency EUR") == "EUR needs its rate in USD"
   expect refusal("currency EUR = 0").starts_with("a rate must be above 0")
+  expect refusal("grades B = 21/25") == "\"B\" hasn't been defined as a cut"
+  expect refusal("grades A = 21/25 26") == "expected the / of a grade, but found nothing"
   expect refusal("yield A = 5").starts_with("a line must begin with")
 }
 
 test "the farm's own currency is required" {
   expect Farm.parse("currency EUR = 1.08") fails Unreadable { .. }
+}
+
+test "grades are put in order of size, and need a count unit" {
+  text = "currency USD\ncut A = 50% per lb: a cut\ngrades A = 21/25, U/15, 16/20, 13/15, U/10"
+  expect Farm.parse(text).ladder(none).grades.map(grade => grade.code()).join(" ")
+    == "U/10 13/15 U/15 16/20 21/25"
+  expect Farm.parse(text.replace(" per lb", "")) fails BadLine { number: 3, .. }
 }

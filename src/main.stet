@@ -2,10 +2,13 @@
 import cli
 import io
 import system
+import ./crop
 import ./entries { read_entries }
 import ./farm { Farm }
+import ./offer { Packing }
 import ./ranking
 import ./report
+import ./sample { read_sample }
 import ./words { BadLine, Unreadable }
 
 // Decodes shrimp trade shorthand, and restates offers in terms of live animals.
@@ -16,8 +19,14 @@ data Options {
 
 type Command =
   | decode(offers: cli.FileOrDash?)  // spell out each offer in a file, or on standard input
-  | rank(offers: cli.FileOrDash?)    // rank offers by their price per live kilogram
+  | rank(offers: cli.FileOrDash?)  // rank offers by their price per live kilogram
+  | fit(sample: cli.FileOrDash?, FitOptions)  // show which grades a pond sample fits
 
+data FitOptions {
+  cut: Text?,  // the cut to grade for, if it isn't the first that has grades
+}
+
+FitOptions is cli.Cli { cut as "--cut CODE" }
 Options is cli.Cli { farm as "--farm FILE", command as "COMMAND" }
 
 data Outcome { output: Text, has_flags: Bool }
@@ -75,11 +84,21 @@ fn rank(farm: Farm, offers: Source) -> Outcome {
   Outcome { output: report.ranked(farm, ranked), has_flags: not ranked.left_out.is_empty() }
 }
 
+fn fit(farm: Farm, weights: Source, options: FitOptions) -> Outcome {
+  ladder = farm.ladder(options.cut) catch e { fail BadInput { message: e.reason } }
+  animals = weights.parse(text => read_sample(text))
+  Outcome {
+    output: report.graded(animals, crop.fit_ladder(ladder, Packing {}, animals)),
+    has_flags: false,
+  }
+}
+
 fn run(options: Options) -> Outcome {
   farm = read_farm(options.farm)
   match options.command {
     :decode(offers) => decode(farm, read_operand(offers))
     :rank(offers) => rank(farm, read_operand(offers))
+    :fit(weights, choices) => fit(farm, read_operand(weights), choices)
   }
 }
 

@@ -65,6 +65,23 @@ test "rank leaves out an offer whose count unit is unknown, however well it pays
   })
 }
 
+test "fit shows the grades that a sample makes" with scenarios {
+  stdout = """
+    Animals  By weight  Sampled weights     Grade
+          2      55.0%  25.000 to 30.000 g  HOSO, 30 to 40 pieces per kilogram
+          2      40.0%  20.000 to 20.000 g  HOSO, 40 to 50 pieces per kilogram
+          1       5.0%  5.000 to 5.000 g    (fit none)
+          5     100.0%  5.000 to 30.000 g   (whole sample)
+
+    """
+  with_tool(() => {
+    expect run_command("fit --cut 'head on'", input: "20 25 5 30 20") == CommandResult { stdout }
+    expect run_command("fit --cut PUD", input: "20")
+      == refused("the farm file lists no grades for PUD")
+    expect run_command("fit") == refused("standard input: the sample has no weights")
+  })
+}
+
 test "a file that's missing or wrong ends the run with 2" with scenarios {
   with_tool(() => {
     expect run_command("decode x") == refused("x: no such file or folder")

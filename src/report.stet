@@ -1,8 +1,10 @@
 // Words the results. Text from a file always goes through `format_table`, which disarms any control
 // characters in it.
 import unicode { format_table }
+import ./crop { Fit }
 import ./entries { Entry }
 import ./farm { Farm }
+import ./measures { Grams }
 import ./offer { Offer, Packing, Price }
 import ./ranking { Flag, LeftOut, Ranking }
 import ./sizing { Sizing }
@@ -138,3 +140,29 @@ fn left_out_section(left_out: [LeftOut]) -> Text {
 
   section
 }
+
+// Shows how a sample falls into the farm's grades.
+pub fn graded(animals: [Grams], fit: Fit<Offer>) -> Text {
+  fit_table(animals, fit, "Grade", offer => "{offer.cut.code}, {size_in_words(offer)}")
+}
+
+fn fit_table<T>(animals: [Grams], fit: Fit<T>, heading: Str, title: fn(T) -> Text) -> Text {
+  total = milligrams(animals)
+  var rows: List<List<Text>> = [["Animals", "By weight", "Sampled weights", heading]]
+  for share in fit.shares {
+    rows.push(fit_row(share.animals, total, title(share.outlet)))
+  }
+
+  if not fit.ungraded.is_empty() { rows.push(fit_row(fit.ungraded, total, "(fit none)")) }
+  rows.push(fit_row(animals, total, "(whole sample)"))
+  format_table(rows, [:right, :right])
+}
+
+fn fit_row(animals: [Grams], sample_milligrams: i128, title: Str) -> List<Text> {
+  (some(lightest), some(heaviest)) = (animals.min(), animals.max()) else panic("a row has animals")
+  permille = (milligrams(animals) * 1000).div_round(sample_milligrams, :half_up)
+    else panic("a sample has weight")
+  ["{animals.size}", "{permille / 10}.{permille % 10}%", "{lightest} to {heaviest} g", title]
+}
+
+fn milligrams(animals: [Grams]) -> i128 { animals.sum(animal => i128(animal.units)) }

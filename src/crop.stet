@@ -1,0 +1,37 @@
+// What a pond's crop can be sold as.
+import ./farm { Ladder }
+import ./measures { Grams }
+import ./offer { Offer, Packing }
+import ./sample
+import ./sizing { Sizing }
+
+// The sampled animals that go to one outlet.
+pub data Share<T> { outlet: T, animals: List<Grams> }
+
+// Only the outlets that got an animal have a share.
+pub data Fit<T> { shares: List<Share<T>>, ungraded: List<Grams> }
+
+fn share_out<T: Copy>(outlets: [T], sizings: [Sizing], animals: [Grams]) -> Fit<T> {
+  tally = sample.tally(sizings, animals)
+  var shares = List<Share<T>>()
+  for index, group in tally.groups {
+    if not group.is_empty() {
+      shares.push(Share { outlet: outlets[index], animals: group })
+    }
+  }
+
+  Fit { shares, ungraded: tally.ungraded }
+}
+
+// Shares the sample among the farm's grades of one cut, each as an offer that the farm could make.
+pub fn fit_ladder(ladder: Ladder, packing: Packing, animals: [Grams]) -> Fit<Offer> {
+  offers = ladder.grades.map(grade => Offer {
+    cut: ladder.cut,
+    grade,
+    count_unit: ladder.unit,
+    packing,
+    price: none,
+  })
+
+  share_out(offers, offers.map(offer => offer.sizing() else panic("a ladder has a unit")), animals)
+}
