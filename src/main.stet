@@ -5,11 +5,12 @@ import system
 import ./crop
 import ./entries { read_entries }
 import ./farm { Farm }
-import ./offer { Packing }
 import ./ranking
 import ./report
 import ./sample { read_sample }
+import ./shorthand { read_packing }
 import ./words { BadLine, Unreadable }
+import ./writing { offer_line }
 
 // Decodes shrimp trade shorthand, and restates offers in terms of live animals.
 data Options {
@@ -23,10 +24,11 @@ type Command =
   | fit(sample: cli.FileOrDash?, FitOptions)  // show which grades a pond sample fits
 
 data FitOptions {
-  cut: Text?,  // the cut to grade for, if it isn't the first that has grades
+  cut: Text?,      // the cut to grade for, if it isn't the first that has grades
+  packing: Text?,  // for the offer lines, such as "6x1.8kg 10% glaze"
 }
 
-FitOptions is cli.Cli { cut as "--cut CODE" }
+FitOptions is cli.Cli { cut as "--cut CODE", packing as "--packing TEXT" }
 Options is cli.Cli { farm as "--farm FILE", command as "COMMAND" }
 
 data Outcome { output: Text, has_flags: Bool }
@@ -86,11 +88,17 @@ fn rank(farm: Farm, offers: Source) -> Outcome {
 
 fn fit(farm: Farm, weights: Source, options: FitOptions) -> Outcome {
   ladder = farm.ladder(options.cut) catch e { fail BadInput { message: e.reason } }
-  animals = weights.parse(text => read_sample(text))
-  Outcome {
-    output: report.graded(animals, crop.fit_ladder(ladder, Packing {}, animals)),
-    has_flags: false,
+  packing = read_packing(farm, options.packing else "") catch e {
+    fail BadInput { message: "--packing: {e.reason}" }
   }
+
+  animals = weights.parse(text => read_sample(text))
+  fitted = crop.fit_ladder(ladder, packing, animals)
+  lines = fitted.shares.map(share => offer_line(farm, share.outlet)) catch e {
+    fail BadInput { message: e.reason }
+  }
+
+  Outcome { output: report.graded(animals, fitted) + report.offer_lines(lines), has_flags: false }
 }
 
 fn run(options: Options) -> Outcome {

@@ -73,12 +73,28 @@ test "fit shows the grades that a sample makes" with scenarios {
           1       5.0%  5.000 to 5.000 g    (fit none)
           5     100.0%  5.000 to 30.000 g   (whole sample)
 
+    Offer lines:
+    HOSO 30/40 per kg
+    HOSO 40/50 per kg
+
     """
   with_tool(() => {
     expect run_command("fit --cut 'head on'", input: "20 25 5 30 20") == CommandResult { stdout }
     expect run_command("fit --cut PUD", input: "20")
       == refused("the farm file lists no grades for PUD")
     expect run_command("fit") == refused("standard input: the sample has no weights")
+  })
+}
+
+test "fit writes the packing, and glaze lifts a grade only in a stated frozen count"
+    with scenarios {
+  with_tool(() => {
+    expect run_command("fit --packing '6x1.8kg 10% GLZ'", input: "27").stdout
+      .ends_with(":\nHLSO 26/30 per lb 6x1.8kg 10% glaze\n")
+    expect run_command("fit --packing '10% glaze FC'", input: "27").stdout
+      .ends_with(":\nHLSO 21/25 per lb 10% glaze frozen count\n")
+    expect run_command("fit --packing '$9/kg'", input: "27")
+      == refused("--packing: the price isn't part of the packing")
   })
 }
 

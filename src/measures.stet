@@ -45,3 +45,6 @@ pub type Factor = Decimal(8)
 
 // What one unit of a currency is worth in the farm's own.
 pub type Rate = Factor where 0 < it < 1_000_000_000
+
+// A number as people write it, such as 1.8 and not 1.800.
+pub fn short_text<D: Decimal>(value: D) -> Text { value.text().without_trailing_zeros() }

@@ -4,12 +4,10 @@ import unicode { format_table }
 import ./crop { Fit }
 import ./entries { Entry }
 import ./farm { Farm }
-import ./measures { Grams }
+import ./measures { Grams, short_text }
 import ./offer { Offer, Packing, Price }
 import ./ranking { Flag, LeftOut, Ranking }
 import ./sizing { Sizing }
-
-fn number<D: Decimal>(value: D) -> Text { value.text().without_trailing_zeros() }
 
 fn paragraph(text: Str) -> Text { format_table([[text]], []) }
 
@@ -29,7 +27,7 @@ fn decoded_entry(farm: Farm, entry: Entry) -> Text {
 
 fn offer_rows(farm: Farm, offer: Offer) -> List<List<Text>> {
   var rows: List<List<Text>> = [
-    ["  cut", "{offer.cut.meaning} ({number(offer.cut.cut_yield)}% of the live weight)"],
+    ["  cut", "{offer.cut.meaning} ({short_text(offer.cut.cut_yield)}% of the live weight)"],
     ["  size", size_in_words(offer)],
   ]
   rows.append(packing_rows(offer.packing))
@@ -74,7 +72,7 @@ fn packing_rows(packing: Packing) -> List<List<Text>> {
   var rows = List<List<Text>>()
   if packing.pack is some(pack) {
     blocks =
-      "{pack.blocks.with_noun("block", "blocks")} of {number(pack.quantity)} {pack.unit.name}"
+      "{pack.blocks.with_noun("block", "blocks")} of {short_text(pack.quantity)} {pack.unit.name}"
     grams = packing.shrimp_grams(pack)
     kilograms = "{grams / 1000}.{Int(grams % 1000).zero_pad(3)}".without_trailing_zeros()
     rows.push(["  packing", "{blocks}, with {kilograms} kg of shrimp in all"])
@@ -89,11 +87,11 @@ fn glaze_in_words(packing: Packing) -> Text {
   if packing.glaze == 0 { return "none" }
   weights = if packing.weighed is :glazed { "included in" } else { "on top of" }
   counts = if packing.counted is :glazed { "with" } else { "without" }
-  "{number(packing.glaze)}% ice, {weights} the stated weight; pieces are counted {counts} it"
+  "{short_text(packing.glaze)}% ice, {weights} the stated weight; pieces are counted {counts} it"
 }
 
 fn price_in_words(price: Price) -> Text {
-  "{price.currency.code} {number(price.amount)} per " + match price.lot {
+  "{price.currency.code} {short_text(price.amount)} per " + match price.lot {
     :weight(unit) => unit.name
     :block(_) => "block"
     :carton(_) => "carton"
@@ -144,6 +142,11 @@ fn left_out_section(left_out: [LeftOut]) -> Text {
 // Shows how a sample falls into the farm's grades.
 pub fn graded(animals: [Grams], fit: Fit<Offer>) -> Text {
   fit_table(animals, fit, "Grade", offer => "{offer.cut.code}, {size_in_words(offer)}")
+}
+
+pub fn offer_lines(lines: [Text]) -> Text {
+  if lines.is_empty() { return "" }
+  "\nOffer lines:\n" + lines.map(line => paragraph(line)).join("")
 }
 
 fn fit_table<T>(animals: [Grams], fit: Fit<T>, heading: Str, title: fn(T) -> Text) -> Text {

@@ -57,6 +57,16 @@ pub fn read_offer(farm: Farm, text: Str) -> Offer {
   Offer { cut, grade, count_unit: count_unit(draft.count_unit, cut), packing: draft.packing, price }
 }
 
+// Reads just the packing of an offer, such as `6x1.8kg 10% glaze`.
+pub fn read_packing(farm: Farm, text: Str) -> Packing {
+  draft = read_parts(farm, text)
+  if draft.given.first_where(part => part is :cut | :grade | :price) is some(extra) {
+    fail Unreadable { reason: "{extra.title} isn't part of the packing" }
+  }
+
+  draft.packing
+}
+
 fn priced_lot(per: Per, pack: Pack?) -> Lot? {
   match per {
     :weight(unit) => Lot.weight(unit)
