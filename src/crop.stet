@@ -2,6 +2,7 @@
 import ./farm { Ladder }
 import ./measures { Grams }
 import ./offer { Offer, Packing }
+import ./ranking { Bid, Ranking }
 import ./sample
 import ./sizing { Sizing }
 
@@ -34,4 +35,9 @@ pub fn fit_ladder(ladder: Ladder, packing: Packing, animals: [Grams]) -> Fit<Off
   })
 
   share_out(offers, offers.map(offer => offer.sizing() else panic("a ladder has a unit")), animals)
+}
+
+// Gives each animal to the best-paying offer whose grade it makes.
+pub fn fit_bids(ranking: Ranking, animals: [Grams]) -> Fit<Bid> {
+  share_out(ranking.bids, ranking.bids.map(bid => bid.sizing), animals)
 }

@@ -19,9 +19,10 @@ data Options {
 }
 
 type Command =
-  | decode(offers: cli.FileOrDash?)  // spell out each offer in a file, or on standard input
-  | rank(offers: cli.FileOrDash?)  // rank offers by their price per live kilogram
-  | fit(sample: cli.FileOrDash?, FitOptions)  // show which grades a pond sample fits
+  | decode(offers: cli.FileOrDash?)                    // spell out each offer
+  | rank(offers: cli.FileOrDash?)                      // rank offers by price per live kg
+  | fit(sample: cli.FileOrDash?, FitOptions)           // show which grades a pond sample fits
+  | buyers(offers: cli.File, sample: cli.FileOrDash?)  // share a sample among the best offers
 
 data FitOptions {
   cut: Text?,      // the cut to grade for, if it isn't the first that has grades
@@ -48,9 +49,11 @@ fn read_source(name: Str, path: Path?) -> Source {
   Source { name, text }
 }
 
+fn read_named(file: cli.File) -> Source { read_source(file.text(), file.path()) }
+
 fn read_operand(operand: cli.FileOrDash?) -> Source {
   file = operand?.file() else return read_source("standard input", none)
-  read_source(file.text(), file.path())
+  read_named(file)
 }
 
 fn Source.parse<T>(self, parser: fn(Str) -> T fails BadLine | Unreadable) -> T {
@@ -66,7 +69,7 @@ fn Source.parse<T>(self, parser: fn(Str) -> T fails BadLine | Unreadable) -> T {
 
 fn read_farm(file: cli.File?) -> Farm {
   source = match file {
-    some(named) => read_source(named.text(), named.path())
+    some(named) => read_named(named)
     none => read_source("farm.txt", "farm.txt")
   }
 
@@ -101,12 +104,22 @@ fn fit(farm: Farm, weights: Source, options: FitOptions) -> Outcome {
   Outcome { output: report.graded(animals, fitted) + report.offer_lines(lines), has_flags: false }
 }
 
+fn buyers(farm: Farm, offers: Source, weights: Source) -> Outcome {
+  ranked = ranking.rank(read_entries(farm, offers.text))
+  animals = weights.parse(text => read_sample(text))
+  Outcome {
+    output: report.buyers(farm, animals, crop.fit_bids(ranked, animals), ranked.left_out),
+    has_flags: not ranked.left_out.is_empty(),
+  }
+}
+
 fn run(options: Options) -> Outcome {
   farm = read_farm(options.farm)
   match options.command {
     :decode(offers) => decode(farm, read_operand(offers))
     :rank(offers) => rank(farm, read_operand(offers))
     :fit(weights, choices) => fit(farm, read_operand(weights), choices)
+    :buyers(offers, weights) => buyers(farm, read_named(offers), read_operand(weights))
   }
 }
 

@@ -98,6 +98,25 @@ test "fit writes the packing, and glaze lifts a grade only in a stated frozen co
   })
 }
 
+test "buyers gives an animal only to the best offer that it fits" with scenarios {
+  stdout = """
+    Animals  By weight  Sampled weights     Best offer
+          1      30.0%  30.000 to 30.000 g  B: HLSO 21/25 $10/kg (USD 6.5000/live kg)
+          1      25.0%  25.000 to 25.000 g  A: HOSO 30/40 $6/kg (USD 6.0000/live kg)
+          1      45.0%  45.000 to 45.000 g  (fit none)
+          3     100.0%  25.000 to 45.000 g  (whole sample)
+
+    FLAGGED, and left out of the ranking:
+      Line 3: C: PUD U/90 $99/kg
+        the count unit is unknown: ask whether it's per lb or per kg
+
+    """
+  with_tool(() => {
+    write_file("offers", "A: HOSO 30/40 $6/kg\nB: HLSO 21/25 $10/kg\nC: PUD U/90 $99/kg")
+    expect run_command("buyers offers", input: "25 30 45") == CommandResult { exit_code: 1, stdout }
+  })
+}
+
 test "a file that's missing or wrong ends the run with 2" with scenarios {
   with_tool(() => {
     expect run_command("decode x") == refused("x: no such file or folder")

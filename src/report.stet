@@ -6,7 +6,7 @@ import ./entries { Entry }
 import ./farm { Farm }
 import ./measures { Grams, short_text }
 import ./offer { Offer, Packing, Price }
-import ./ranking { Flag, LeftOut, Ranking }
+import ./ranking { Bid, Flag, LeftOut, Ranking }
 import ./sizing { Sizing }
 
 fn paragraph(text: Str) -> Text { format_table([[text]], []) }
@@ -147,6 +147,15 @@ pub fn graded(animals: [Grams], fit: Fit<Offer>) -> Text {
 pub fn offer_lines(lines: [Text]) -> Text {
   if lines.is_empty() { return "" }
   "\nOffer lines:\n" + lines.map(line => paragraph(line)).join("")
+}
+
+// Shows how a sample is best shared among the ranked offers.
+pub fn buyers(farm: Farm, animals: [Grams], fit: Fit<Bid>, left_out: [LeftOut]) -> Text {
+  listing = fit_table(animals, fit, "Best offer", bid => {
+    "{bid.entry.text} ({farm.currency.code} {bid.live_price}/live kg)"
+  })
+
+  listing + left_out_section(left_out)
 }
 
 fn fit_table<T>(animals: [Grams], fit: Fit<T>, heading: Str, title: fn(T) -> Text) -> Text {
