@@ -20,13 +20,19 @@ fn read_entry(farm: Farm, line: Line) -> Entry {
   Entry { line: line.number, text: line.text.words().list().join(" "), reading }
 }
 
-// What comes before a colon is the buyer's name, unless dropping it could hide the cut or the
-// glaze.
+// What comes before a colon is the buyer's name, unless it reads as part of the offer.
 fn without_buyer(farm: Farm, text: Str) -> Text {
   (name, some(rest)) = text.cut(':') else return text
-  is_shorthand = farm.vocabulary.words_of(name)
-    .any(word => word is "%" | "glaze" | "glazed" or farm.vocabulary.meaning(word) is some(:cut(_)))
-  if is_shorthand { text } else { rest }
+  head = farm.vocabulary.words_of(name)
+  names_cut = head.all(word => farm.vocabulary.knows(word))
+    and head.any(word => farm.vocabulary.meaning(word) is some(:cut(_)))
+  if names_cut or head.any(word => changes_figures(farm, word)) { text } else { rest }
+}
+
+// Without one of these words an offer could still be read, but with the wrong size or price.
+fn changes_figures(farm: Farm, word: Str) -> Bool {
+  word is "%" | "glaze" | "glazed" | "weight" | "count" | "per" | "kg" | "kgs" | "lb" | "lbs"
+    or farm.vocabulary.meaning(word) is some(:currency(_))
 }
 
 pub fn Entry.is_fully_decoded(self) -> Bool {

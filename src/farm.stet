@@ -37,6 +37,8 @@ pub fn Farm.ladder(self, cut_name: Str?) -> Ladder {
 // What a word from `words_of` stands for.
 pub fn Vocabulary.meaning(self, word: Str) -> read Meaning? { @meanings.get(word) }
 
+pub fn Vocabulary.knows(self, word: Str) -> Bool { is_built_in(word) or @meanings.has(word) }
+
 // Splits text into words, with each of the farm's names as one word, and each alias spelled out.
 pub fn Vocabulary.words_of(self, text: Str) -> List<Text> {
   raw = split(text)
@@ -86,7 +88,7 @@ fn Vocabulary.define(edit self, name: Str, take meaning: Meaning) {
 fn Vocabulary.read_alias(self, value: Str) -> List<Text> {
   full = @words_of(value)
   if full.is_empty() { fail Unreadable { reason: "the alias stands for nothing" } }
-  if full.first_where(word => not is_built_in(word) and not @meanings.has(word)) is some(unknown) {
+  if full.first_where(word => not @knows(word)) is some(unknown) {
     fail Unreadable { reason: "\"{unknown}\" isn't defined above this line" }
   }
 
