@@ -1,0 +1,28 @@
+#!/bin/sh
+# Runs each command of the built program, $PROGRAM, on far more than a farm would have.
+set -eu
+
+cat > farm.txt <<'END'
+currency USD
+cut HLSO = 65% per lb: headless, shell on
+grades HLSO = U/15 16/20 21/25 26/30 31/40 41/70
+END
+
+awk 'BEGIN {
+  for (i = 1; i <= 20000; i++)
+    printf "Buyer %d: HLSO %d/%d 6x1.8kg 10%% glaze USD %d/kg\n", i, i % 70 + 1, i % 70 + 5, i
+}' > offers
+awk 'BEGIN { for (i = 0; i < 200000; i++) printf "%d.%d\n", 10 + i % 41, i % 10 }' > pond
+
+"$PROGRAM" decode offers > out
+test "$(grep -c 'live weight  ' out)" = 20000
+
+"$PROGRAM" rank offers > out
+sed -n 2p out | grep -q 'Buyer 20000:'
+
+"$PROGRAM" fit pond > out
+grep -q '200000 *100.0%' out
+test "$(grep -c '^HLSO .* per lb$' out)" = 6
+
+"$PROGRAM" buyers offers pond > out
+test "$(awk '/Buyer/ { sum += $1 } END { print sum }' out)" = 200000
