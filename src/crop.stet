@@ -3,7 +3,7 @@ import ./farm { Ladder }
 import ./measures { Grams }
 import ./offer { Offer, Packing }
 import ./ranking { Bid, Ranking }
-import ./sample
+import ./sample { how_many }
 import ./sizing { Sizing }
 
 // The sampled animals that go to one outlet.
@@ -12,10 +12,22 @@ pub data Share<T> { outlet: T, animals: List<Grams> }
 // Only the outlets that got an animal have a share.
 pub data Fit<T> { shares: List<Share<T>>, ungraded: List<Grams> }
 
+// How many animals of this weight are reported, anywhere.
+pub spec fn Fit.reported(self, weight: Grams) -> Int {
+  @shares.sum(share => how_many(share.animals, weight)) + how_many(@ungraded, weight)
+}
+
 fn share_out<T: Copy>(outlets: [T], sizings: [Sizing], animals: [Grams]) -> Fit<T> {
+  claim every weight: Grams { result.reported(weight) == how_many(animals, weight) }
+
   tally = sample.tally(sizings, animals)
   var shares = List<Share<T>>()
   for index, group in tally.groups {
+    invariant every weight: Grams {
+      shares.sum(share => how_many(share.animals, weight))
+        == tally.groups[..index].sum(done => how_many(done, weight))
+    }
+
     if not group.is_empty() {
       shares.push(Share { outlet: outlets[index], animals: group })
     }
@@ -26,6 +38,15 @@ fn share_out<T: Copy>(outlets: [T], sizings: [Sizing], animals: [Grams]) -> Fit<
 
 // Shares the sample among the farm's grades of one cut, each as an offer that the farm could make.
 pub fn fit_ladder(ladder: Ladder, packing: Packing, animals: [Grams]) -> Fit<Offer> {
+  claim every weight: Grams { result.reported(weight) == how_many(animals, weight) }
+
+  // The farm never offers a grade that no sampled animal makes.
+  claim every share in result.shares {
+    not share.animals.is_empty()
+      and share.outlet.sizing() is some(sizing)
+      and every animal in share.animals { sizing.fits(animal) }
+  }
+
   offers = ladder.grades.map(grade => Offer {
     cut: ladder.cut,
     grade,
@@ -39,5 +60,10 @@ pub fn fit_ladder(ladder: Ladder, packing: Packing, animals: [Grams]) -> Fit<Off
 
 // Gives each animal to the best-paying offer whose grade it makes.
 pub fn fit_bids(ranking: Ranking, animals: [Grams]) -> Fit<Bid> {
+  claim every weight: Grams { result.reported(weight) == how_many(animals, weight) }
+  claim every share in result.shares {
+    every animal in share.animals { share.outlet.sizing.fits(animal) }
+  }
+
   share_out(ranking.bids, ranking.bids.map(bid => bid.sizing), animals)
 }

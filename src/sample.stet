@@ -26,7 +26,7 @@ pub fn read_sample(text: Str) -> List<Grams> {
 // `groups` has the animals of each grade, in the order of the grades.
 pub data Tally { groups: List<List<Grams>>, ungraded: List<Grams> }
 
-spec fn how_many(animals: [Grams], weight: Grams) -> Int {
+pub spec fn how_many(animals: [Grams], weight: Grams) -> Int {
   animals.count(animal => animal == weight)
 }
 
