@@ -19,3 +19,24 @@
 4. An offer whose count unit is unknown is flagged and left out of the ranking.
 5. No offer is ranked above one that pays more per live kilogram, and none silently disappears.
 6. An offer line that the program writes means the same when it's read back.
+
+## Other rules that a user would notice
+- Where the farm's grades overlap, as 30/40 and 40/50 do, an animal goes to the one for larger shrimp,
+  whatever their order in the file. `U/15` includes exactly 15.
+- An offer's live weights are those at the two ends of its grade, rounded up to a milligram. Since
+  counts are rounded up, a 21/25 also takes slightly heavier animals, short of 20 to the pound.
+- `fit` grades for one cut at a time, which is the first with a `grades` line unless `--cut` names one.
+  Its offer lines always state the count unit, and have no price.
+- `buyers` gives an animal to the best-paying offer that it fits, and assumes that a buyer takes any
+  amount.
+- Offers whose live prices agree to four decimals keep the order of their lines. Nothing is deducted
+  for processing or freight.
+- A line with no glaze has none. One that says `frozen count` or `gross weight` must state its glaze.
+- An unknown word, or a part that's given twice, flags the whole offer. One bad line in the farm file
+  or a sample stops the command.
+- Text before a colon isn't taken as the buyer's name if it has a word that could change the figures,
+  such as `glaze`, `per`, `kg` or a currency. It's read as part of the offer, and may get it flagged.
+- A point is always a decimal point, and a number with a comma in it is refused. Numbers are below a
+  billion, with up to 2 decimals in a percentage, 3 in a weight, 4 in a price and 8 in a rate.
+- The farm file can't redefine a built-in word, and an alias can only use names defined above it. The
+  longest name that matches wins.
