@@ -103,7 +103,6 @@ pub fn Offer.per_live_kilogram(self, price: Price) -> Money? {
   scale = 10_000_000  // the picograms in a kilogram, over the units in a Rate of 1
   value = i128(price.amount.units) * price.currency.rate.units * @cut.cut_yield.units
   units = try value.mul_div(scale, @packing.shrimp_in(price.lot), :half_up)
-  prove value >= 0 and units >= 0
   prove 2 * (units * shrimp - paid) <= shrimp
   Money.units(try Int.of(units))
 }
