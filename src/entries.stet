@@ -1,8 +1,9 @@
 // A file of offers, one to a line. A line that can't be read doesn't stop the others.
+import unicode
 import ./farm { Farm }
 import ./offer { Offer }
-import ./shorthand
-import ./words { Line, content_lines }
+import ./shorthand { weight_unit }
+import ./words { Line, content_lines, is_number }
 
 pub type Reading = offer(Offer) | unreadable(reason: Text)
 
@@ -26,14 +27,30 @@ fn without_buyer(farm: Farm, text: Str) -> Text {
   head = farm.vocabulary.words_of(name)
   names_cut = head.all(word => farm.vocabulary.knows(word))
     and head.any(word => farm.vocabulary.meaning(word) is some(:cut(_)))
-  if names_cut or head.any(word => changes_figures(farm, word)) { text } else { rest }
+  has_figures = head.any(word => changes_figures(farm, word)) or has_unit_slash(head)
+  if names_cut or has_figures { text } else { rest }
 }
 
 // Without one of these words an offer could still be read, but with the wrong size or price.
 fn changes_figures(farm: Farm, word: Str) -> Bool {
-  word is "%" | "glaze" | "glazed" | "weight" | "count" | "per" | "kg" | "kgs" | "lb" | "lbs"
+  word is "%" | "glaze" | "glazed" | "net" | "weight" | "count" | "per"
+    or weight_unit(word) is not none
     or farm.vocabulary.meaning(word) is some(:currency(_))
 }
+
+// A slash may bring in any count unit, as in /catty, unless it's one of those in A/S or 7/1/2027.
+fn has_unit_slash(head: [Text]) -> Bool {
+  for index, word in head {
+    if word != "/" { continue }
+    (some(left), some(right)) = (head.get(index - 1), head.get(index + 1)) else return true
+    is_in_name = (is_initial(left) and is_initial(right)) or (is_number(left) and is_number(right))
+    if not is_in_name { return true }
+  }
+
+  false
+}
+
+fn is_initial(word: Str) -> Bool { word.char_list() is [letter] and unicode.is_letter(letter) }
 
 pub fn Entry.is_fully_decoded(self) -> Bool {
   @reading is :offer(offer) and offer.count_unit is not none

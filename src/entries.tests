@@ -17,3 +17,24 @@ test "nor is anything else that changes the figures" {
   expect reading_of("{each("Acme (per kg)", "per catty", "EUR")}: HLSO 21/25 @9/kg")
     is :unreadable(_)
 }
+
+test "a count unit before the colon is never dropped with the name" {
+  unit = each("kg", "kgs", "lb", "lbs", "g", "oz", "kilo")
+  head = each("{unit}", "Acme {unit}", "Acme ({unit})", "Acme 500{unit}", "Acme A/S /500{unit}")
+  expect reading_of("{head}: HLSO 21/25 @9/kg") is :unreadable(_)
+}
+
+test "nor is a unit that the program doesn't know" {
+  head = each("Acme /catty", "Acme/catty", "/catty", "Acme pcs/block", "A/S/catty", "A/500", "A /")
+  expect reading_of("{head}: HLSO 21/25 @9/kg") is :unreadable(_)
+}
+
+test "each word that sets a figure keeps the text before the colon, even by itself" {
+  word = each("%", "glaze", "glazed", "net", "weight", "count", "per", "USD", "€")
+  expect reading_of("Acme {word}: HLSO 21/25 10% glaze @9/kg") is :unreadable(_)
+}
+
+test "a name may have initials, a date or a word that sets no figure" {
+  name = each("c/o Acme", "Acme 7/1/2027", "Frozen Block Co.", "Goz & Sons", "IQF", "")
+  expect reading_of("{name}: HLSO 21/25 @9/kg") == reading_of("HLSO 21/25 @9/kg")
+}

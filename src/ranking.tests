@@ -13,6 +13,11 @@ test "the highest quote isn't the best offer, and ties keep their order" {
   expect found.bids.map(bid => bid.entry.line) == [3, 2, 4, 1]
 }
 
+test "an offer with its count unit before the colon isn't ranked by the cut's usual unit" {
+  found = ranked(["Acme /500g: HLSO 21/25 @9/kg"])
+  expect found.bids.is_empty() and found.left_out.size == 1
+}
+
 test "each offer that can't be compared is left out, with its reason" {
   found = ranked([
     "PUD 41/50 $99/kg",

@@ -154,7 +154,7 @@ fn begins_price(farm: Farm, line: Words) -> Bool {
   line.peek() == "@" or farm.vocabulary.meaning(line.peek(after_amount)) is some(:currency(_))
 }
 
-table weight_unit(word: Str) -> WeightUnit? {
+pub table weight_unit(word: Str) -> WeightUnit? {
   "g"           => :g
   "kg" or "kgs" => :kg
   "oz"          => :oz
