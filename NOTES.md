@@ -30,7 +30,8 @@
 - An offer's live weights are those at the two ends of its grade, rounded up to a milligram. Since
   counts are rounded up, a 21/25 also takes slightly heavier animals, short of 20 to the pound.
 - `fit` grades for one cut at a time, which is the first with a `grades` line unless `--cut` names one.
-  Its offer lines always state the count unit, and have no price.
+  Its offer lines always state the count unit, and have no price. If one of the farm's names would
+  make a line read back differently, as one with a control character does, the command stops.
 - `buyers` gives an animal to the best-paying offer that it fits, and assumes that a buyer takes any
   amount.
 - Offers whose live prices agree to four decimals keep the order of their lines. Nothing is deducted

@@ -98,6 +98,20 @@ test "fit writes the packing, and glaze lifts a grade only in a stated frozen co
   })
 }
 
+test "an offer line is printed just as it was checked, whatever is in the farm's names"
+    with scenarios {
+  with_tool(() => {
+    write_file("tab", "currency USD\ncut head\ton = 100% per kg: whole\ngrades head on = 30/40")
+    expect run_command("fit --farm tab", input: "30").stdout.ends_with(":\nhead on 30/40 per kg\n")
+    expect run_command("decode --farm tab", input: "head on 30/40 per kg").exit_code == 0
+
+    name = "A{each("\u{1b}", "\u{200e}", "\u{202e}")}B"
+    write_file("odd", "currency USD\ncut {name} = 100% per kg: whole\ngrades {name} = 30/40")
+    expect run_command("fit --farm odd", input: "30")
+      == refused("the farm's abbreviations would change the meaning of \"A\u{fffd}B 30/40 per kg\"")
+  })
+}
+
 test "buyers gives an animal only to the best offer that it fits" with scenarios {
   stdout = """
     Animals  By weight  Sampled weights     Best offer

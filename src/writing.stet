@@ -1,4 +1,5 @@
 // Writes the farm's own offer lines, which carry no price.
+import printf { replace_control_chars }
 import ./entries { read_entries }
 import ./farm { Farm }
 import ./measures { short_text }
@@ -8,7 +9,8 @@ import ./words { Unreadable }
 // Fails if the line would read back as anything else, as it could if one of the farm's names
 // happened to span two of its parts.
 pub fn offer_line(farm: Farm, offer: Offer) -> Text {
-  line = parts_of(offer).join(" ")
+  // What's read back has to be what's printed, and the report prints no tab or control character.
+  line = replace_control_chars(parts_of(offer).join(" ").words().list().join(" "))
   if read_entries(farm, line) is [entry] and entry.reading == :offer(offer) { return line }
   fail Unreadable { reason: "the farm's abbreviations would change the meaning of \"{line}\"" }
 }
