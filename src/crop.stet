@@ -4,7 +4,7 @@ import ./measures { Grams }
 import ./offer { Offer, Packing }
 import ./ranking { Bid, Ranking }
 import ./sample { how_many }
-import ./sizing { Sizing }
+import ./sizing { Grade, Sizing }
 
 // The sampled animals that go to one outlet.
 pub data Share<T> { outlet: T, animals: List<Grams> }
@@ -18,6 +18,8 @@ pub spec fn Fit.reported(self, weight: Grams) -> Int {
 }
 
 fn share_out<T: Copy>(outlets: [T], sizings: [Sizing], animals: [Grams]) -> Fit<T> {
+  proved require outlets.size == sizings.size
+
   claim every weight: Grams { result.reported(weight) == how_many(animals, weight) }
 
   tally = sample.tally(sizings, animals)
@@ -36,6 +38,16 @@ fn share_out<T: Copy>(outlets: [T], sizings: [Sizing], animals: [Grams]) -> Fit<
   Fit { shares, ungraded: tally.ungraded }
 }
 
+// Whether an animal makes a grade of the ladder's cut, when it's packed this way.
+spec fn makes(animal: Grams, grade: Grade, ladder: Ladder, packing: Packing) -> Bool {
+  Sizing {
+    grade,
+    unit: ladder.unit,
+    cut_yield: ladder.cut.cut_yield,
+    ice: if packing.counted is :glazed { packing.glaze } else { 0 },
+  }.fits(animal)
+}
+
 // Shares the sample among the farm's grades of one cut, each as an offer that the farm could make.
 pub fn fit_ladder(ladder: Ladder, packing: Packing, animals: [Grams]) -> Fit<Offer> {
   claim every weight: Grams { result.reported(weight) == how_many(animals, weight) }
@@ -45,6 +57,26 @@ pub fn fit_ladder(ladder: Ladder, packing: Packing, animals: [Grams]) -> Fit<Off
     not share.animals.is_empty()
       and share.outlet.sizing() is some(sizing)
       and every animal in share.animals { sizing.fits(animal) }
+  }
+
+  // What's offered is the cut and the packing that were asked for.
+  claim every share in result.shares {
+    share.outlet.cut == ladder.cut
+      and share.outlet.count_unit == ladder.unit
+      and share.outlet.packing == packing
+      and share.outlet.price is none
+  }
+
+  // An animal goes to the first grade that it makes, and is only ungraded if it makes none.
+  claim every share in result.shares {
+    every animal in share.animals {
+      ladder.grades.first_where(grade => makes(animal, grade, ladder, packing))
+        == share.outlet.grade
+    }
+  }
+
+  claim every animal in result.ungraded {
+    every grade in ladder.grades { not makes(animal, grade, ladder, packing) }
   }
 
   offers = ladder.grades.map(grade => Offer {
@@ -63,6 +95,17 @@ pub fn fit_bids(ranking: Ranking, animals: [Grams]) -> Fit<Bid> {
   claim every weight: Grams { result.reported(weight) == how_many(animals, weight) }
   claim every share in result.shares {
     every animal in share.animals { share.outlet.sizing.fits(animal) }
+  }
+
+  // An animal goes to the first bid that it fits, and is only left over if it fits none.
+  claim every share in result.shares {
+    every animal in share.animals {
+      ranking.bids.first_where(bid => bid.sizing.fits(animal)) == share.outlet
+    }
+  }
+
+  claim every animal in result.ungraded {
+    every bid in ranking.bids { not bid.sizing.fits(animal) }
   }
 
   share_out(ranking.bids, ranking.bids.map(bid => bid.sizing), animals)
