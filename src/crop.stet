@@ -108,5 +108,14 @@ pub fn fit_bids(ranking: Ranking, animals: [Grams]) -> Fit<Bid> {
     every bid in ranking.bids { not bid.sizing.fits(animal) }
   }
 
+  // No animal is sold for less than another buyer would pay for it.
+  claim every share in result.shares {
+    every animal in share.animals {
+      every bid in ranking.bids {
+        if bid.sizing.fits(animal) { bid.live_price <= share.outlet.live_price }
+      }
+    }
+  }
+
   share_out(ranking.bids, ranking.bids.map(bid => bid.sizing), animals)
 }

@@ -9,11 +9,23 @@ pub type Reading = offer(Offer) | unreadable(reason: Text)
 
 pub data Entry { line: Int, text: Text, reading: Reading }
 
+pub spec fn is_in_line_order(entries: [Entry]) -> Bool {
+  every j in 0..entries.size {
+    every i in 0..j { entries[i].line < entries[j].line }
+  }
+}
+
 pub fn read_entries(farm: Farm, text: Str) -> List<Entry> {
+  // Each line that isn't blank or a comment has one entry.
+  claim result.map(entry => entry.line) == content_lines(text).map(line => line.number)
+  claim is_in_line_order(result)
+
   content_lines(text).map(line => read_entry(farm, line))
 }
 
 fn read_entry(farm: Farm, line: Line) -> Entry {
+  claim result.line == line.number
+
   reading = Reading.offer(shorthand.read_offer(farm, without_buyer(farm, line.text))) catch e {
     Reading.unreadable(e.reason)
   }

@@ -1,5 +1,5 @@
 // Puts offers in order of what they pay per live kilogram.
-import ./entries { Entry }
+import ./entries { Entry, is_in_line_order }
 import ./measures { Money }
 import ./sizing { Sizing }
 
@@ -9,7 +9,11 @@ pub data Bid { entry: Entry, sizing: Sizing, live_price: Money }
 pub type Flag = unreadable(reason: Text) | unknown_count_unit | no_price | price_too_large
 pub data LeftOut { entry: Entry, flag: Flag }
 
-pub data Ranking { bids: List<Bid>, left_out: List<LeftOut> }
+pub type Ranking { pub readonly bids: List<Bid>, pub readonly left_out: List<LeftOut> }
+  // No bid is above one that pays more.
+  claim every j in 0..@bids.size {
+    every i in 0..j { @bids[i].live_price >= @bids[j].live_price }
+  }
 
 type Verdict = ranked(Bid) | flagged(LeftOut)
 
@@ -64,12 +68,34 @@ pub fn rank(entries: [Entry]) -> Ranking {
 
   claim every left in result.left_out { not is_complete(left.entry) }
 
-  claim every i in 1..result.bids.size {
-    result.bids[i - 1].live_price >= result.bids[i].live_price
+  // Nothing is made up.
+  claim every bid in result.bids { entries.has(bid.entry) }
+  claim every left in result.left_out { entries.has(left.entry) }
+
+  // Bids that pay the same stay in the order of their lines.
+  claim if is_in_line_order(entries) {
+    every j in 0..result.bids.size {
+      every i in 0..j {
+        result.bids[i].live_price > result.bids[j].live_price
+          or result.bids[i].entry.line < result.bids[j].entry.line
+      }
+    }
   }
 
   var bids = List<Bid>(), left_out = List<LeftOut>()
-  for entry in entries {
+  for at, entry in entries {
+    invariant if is_in_line_order(entries) {
+      every bid in bids {
+        every later in entries[at..] { bid.entry.line < later.line }
+      }
+    }
+
+    invariant if is_in_line_order(entries) {
+      every j in 0..bids.size {
+        every i in 0..j { bids[i].entry.line < bids[j].entry.line }
+      }
+    }
+
     match judge(entry) {
       :ranked(bid) => bids.push(bid)
       :flagged(left) => left_out.push(left)

@@ -13,8 +13,14 @@ pub data Line { number: Int, text: Text }
 
 // The lines of a file, apart from blank ones and those that begin with #.
 pub fn content_lines(text: Str) -> List<Line> {
+  claim every j in 0..result.size {
+    every i in 0..j { result[i].number < result[j].number }
+  }
+
   var lines = List<Line>()
   for index, raw in text.trim_prefix("\u{feff}").lines() {
+    invariant every earlier in lines { earlier.number <= index }
+
     line = unicode.trim(raw)
     if line.is_empty() or line.starts_with("#") { continue }
     lines.push(Line { number: index + 1, text: line })
