@@ -48,6 +48,16 @@ spec fn makes(animal: Grams, grade: Grade, ladder: Ladder, packing: Packing) -> 
   }.fits(animal)
 }
 
+// The ladder is in order of size, so the first grade that an animal makes is the largest.
+proof fn first_is_largest(animal: Grams, ladder: Ladder, packing: Packing) {
+  claim if ladder.grades.first_where(grade => makes(animal, grade, ladder, packing))
+      is some(first) {
+    every grade in ladder.grades {
+      if makes(animal, grade, ladder, packing) { not grade.is_larger_than(first) }
+    }
+  }
+}
+
 // Shares the sample among the farm's grades of one cut, each as an offer that the farm could make.
 pub fn fit_ladder(ladder: Ladder, packing: Packing, animals: [Grams]) -> Fit<Offer> {
   claim every weight: Grams { result.reported(weight) == how_many(animals, weight) }
@@ -77,6 +87,17 @@ pub fn fit_ladder(ladder: Ladder, packing: Packing, animals: [Grams]) -> Fit<Off
 
   claim every animal in result.ungraded {
     every grade in ladder.grades { not makes(animal, grade, ladder, packing) }
+  }
+
+  // No animal is sold as a smaller grade than it could be.
+  claim every share in result.shares {
+    every animal in share.animals {
+      every grade in ladder.grades {
+        if makes(animal, grade, ladder, packing) { not grade.is_larger_than(share.outlet.grade) }
+      }
+    }
+  } by {
+    first_is_largest(animal, ladder, packing)
   }
 
   offers = ladder.grades.map(grade => Offer {

@@ -19,7 +19,28 @@ pub type Meaning = cut(Cut) | term(Term) | currency(Currency) | alias(List<Text>
 pub type Vocabulary { meanings: Map<Text, Meaning> = Map(), longest_name: Size = 1 }
 
 // The grades that a cut is sold in, from the largest shrimp down.
-pub data Ladder { cut: Cut, unit: CountUnit, grades: List<Grade> }
+pub type Ladder {
+  pub readonly cut: Cut,
+  pub readonly unit: CountUnit,
+  pub readonly grades: List<Grade>,
+}
+  claim every j in 0..@grades.size {
+    every i in 0..j { not @grades[j].is_larger_than(@grades[i]) }
+  }
+
+// Where grades overlap the first one wins, and that mustn't depend on the order in the file.
+fn Ladder.new(cut: Cut, unit: CountUnit, grades: [Grade]) -> Ladder {
+  claim result.cut == cut and result.unit == unit and is_permutation(result.grades, grades)
+
+  Ladder { cut, unit, grades: grades.sorted_by(grade => (grade.most, -(grade.fewest else 0))) }
+}
+
+// The order that the file lists the grades in makes no difference.
+pub proof fn file_order_is_ignored(cut: Cut, unit: CountUnit, grades: [Grade], shuffled: [Grade]) {
+  require is_permutation(grades, shuffled)
+
+  claim Ladder(cut, unit, grades).grades == Ladder(cut, unit, shuffled).grades
+}
 
 pub data Farm { vocabulary: Vocabulary, currency: Currency, ladders: List<Ladder> }
 
@@ -161,10 +182,7 @@ fn Draft.add_ladder(edit self, name: Str, value: Str) {
     grades.push_unique(line.read_grade())
   }
 
-  // Where grades overlap the first one wins, and that mustn't depend on the order in the file.
-  // 13/15 comes before U/15, which would otherwise leave it nothing.
-  grades.sort_by(grade => (grade.most, -(grade.fewest else 0)))
-  @ladders.push(Ladder { cut, unit, grades })
+  @ladders.push(Ladder(cut, unit, grades))
 }
 
 fn Draft.add_line(edit self, line: Str) {

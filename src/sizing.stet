@@ -10,6 +10,12 @@ pub fn Grade.code(self) -> Text {
   if @fewest is some(fewest) { "{fewest}/{@most}" } else { "U/{@most}" }
 }
 
+// The grade with the lower top count is for larger shrimp. If that's the same, the narrower one
+// counts as larger, since U/15 would otherwise leave 13/15 nothing.
+pub spec fn Grade.is_larger_than(self, other: Grade) -> Bool {
+  @most < other.most or (@most == other.most and (@fewest else 0) > (other.fewest else 0))
+}
+
 // A grade, with all that's needed to say which live animals make it.
 pub data Sizing {
   grade: Grade,
