@@ -32,8 +32,26 @@ pub data Price { amount: Amount, currency: Currency, lot: Lot }
 
 pub data Offer { cut: Cut, grade: Grade, count_unit: CountUnit?, packing: Packing, price: Price? }
 
+// The units as the law defines them: a pound is 453.59237 grams, and has 16 ounces.
+spec fn picograms_in(unit: WeightUnit) -> Int {
+  gram = 1_000_000_000_000
+  pound = gram * 45_359_237 / 100_000
+  match unit {
+    :g => gram
+    :kg => 1000 * gram
+    :lb => pound
+    :oz => pound / 16
+  }
+}
+
 // A Quantity is in thousandths, so a picogram measures any lot exactly.
 fn Lot.picograms(self) -> i128 {
+  claim match self {
+    :weight(unit) => result == picograms_in(unit)
+    :block(pack) => result * 1000 == pack.quantity.units * picograms_in(pack.unit)
+    :carton(pack) => result * 1000 == pack.blocks * pack.quantity.units * picograms_in(pack.unit)
+  }
+
   match self {
     :weight(unit) => i128(unit.nanograms) * 1000
     :block(pack) => i128(pack.unit.nanograms) * pack.quantity.units
