@@ -1,4 +1,4 @@
-import ./helpers { example_farm }
+import ./helpers { example_farm, farm_text }
 
 test "a cut has its yield, and may have a usual unit" {
   vocabulary = example_farm().vocabulary
@@ -55,4 +55,30 @@ test "grades are put in order of size, and need a count unit" {
   expect Farm.parse(text).ladder(none).grades.map(grade => grade.code()).join(" ")
     == "U/10 13/15 U/15 16/20 21/25"
   expect Farm.parse(text.replace(" per lb", "")) fails BadLine { number: 3, .. }
+}
+
+test "a cut's unit is read as it's written, and is that of its grades" {
+  unit = each(CountUnit.all)
+  text = "currency USD\ncut A = 62.5% {each("per ", "/")}{unit.name}: a cut\ngrades A = 21/25"
+  ladder = Farm.parse(text).ladder("a")
+  expect ladder.cut == Cut { code: "A", meaning: "a cut", cut_yield: 62.5, usual_unit: unit }
+  expect ladder.unit == unit
+}
+
+test "no word that an offer is read by can be redefined" {
+  words = "g kg kgs oz lb lbs per pcs pieces ct count u x × % glaze glazed no net gross weight"
+    + " frozen real block bag carton @ / - , ; : ( ) 10"
+  for word in words.words() {
+    expect refusal("term {word} = other") == "\"{word}\" is built in, and can't be redefined"
+  }
+}
+
+test "a cut has one line of grades, and a rate is a plain number" {
+  expect Farm.parse(farm_text() + "grades H/L = 8/12") fails BadLine {
+    reason: "HLSO already has grades",
+    ..,
+  }
+
+  expect refusal("currency EUR = {each("1,08", "", "1.000000001")}").starts_with("a rate must be")
+  expect Farm.parse("currency USD").ladder(none) fails Unreadable { .. }
 }

@@ -1,4 +1,5 @@
 import ./helpers { example_farm }
+import ./offer { Basis }
 
 fn decoded(text: Str) -> Offer { read_offer(example_farm(), text) }
 
@@ -35,6 +36,70 @@ test "an unknown count unit isn't guessed from the cut, the pack or the price" {
   expect decoded("PUD 41/50 10x1kg $7/kg").count_unit is none
   unit = each("per catty", "/500g", "/2kg", "pcs/block", "oz", "g", "per")
   expect decoded("$9/kg HLSO 21/25 {unit}").count_unit is none
+}
+
+test "each spelling of a weight unit means the same in a pack, a price and a count" {
+  spellings: List<(Str, WeightUnit, CountUnit?)> = [
+    ("g", :g, none),
+    ("kg", :kg, :kg),
+    ("kgs", :kg, :kg),
+    ("oz", :oz, none),
+    ("lb", :lb, :lb),
+    ("lbs", :lb, :lb),
+  ]
+  (word, unit, counted_in) = spellings[each(0..spellings.size)]
+  per = each("/", " per ")
+  found = decoded("{each("HLSO", "HOSO", "PUD")} 21/25{per}{word} 6x2{word} $9{per}{word}")
+  expect found.count_unit == counted_in
+  expect found.packing.pack == Pack { blocks: 6, quantity: 2, unit }
+  expect found.price?.lot == Lot.weight(unit)
+}
+
+test "a word for the pieces doesn't change the count unit" {
+  pieces = each("pcs", "pieces", "ct", "count")
+  expect decoded("HLSO 21/25 {pieces}").count_unit == :lb
+  expect decoded("HLSO 21/25 {pieces}/kg").count_unit == :kg
+  expect decoded("PUD 21/25 {pieces}").count_unit is none
+}
+
+test "a bag is one block, and a carton is all of them" {
+  pack = Pack { blocks: 6, quantity: 2, unit: :kg }
+  expect decoded("HLSO 21/25 6x2kg $9/{each("block", "bag")}").price?.lot == Lot.block(pack)
+  expect decoded("HLSO 21/25 6x2kg $9/{each("carton", "MC")}").price?.lot == Lot.carton(pack)
+}
+
+test "a currency may come before or after the amount, and is the farm's own only if there's none" {
+  expect decoded("HLSO 21/25 {each("EUR 9", "9 EUR", "@ €9", "@9€")}/kg").price?.currency
+    == Currency { code: "EUR", rate: 1.08 }
+  expect decoded("HLSO 21/25 @9/kg").price?.currency == Currency { code: "USD", rate: 1 }
+  expect decoded("HLSO 21/25 $9 EUR/kg") fails Unreadable { .. }
+}
+
+test "each way to state the glaze" {
+  glaze = each("12.5% glaze", "12.5% glazed", "glaze 12.5%", "glazed: 12.5%")
+  expect decoded("HLSO 21/25 {glaze}").packing == Packing { glaze: 12.5 }
+}
+
+test "how the pack is weighed and how the pieces are counted are separate" {
+  weighed = each(("", Basis.glazed), ("gross weight", Basis.glazed), ("net weight", Basis.deglazed))
+  counted =
+    each(("", Basis.deglazed), ("real count", Basis.deglazed), ("frozen count", Basis.glazed))
+  expect decoded("HLSO 21/25 20% glaze {weighed.0} {counted.0}").packing
+    == Packing { glaze: 20, weighed: weighed.1, counted: counted.1 }
+}
+
+test "no part may be given twice, though a term may" {
+  line = "HLSO 21/25 6x2kg 10% glaze NW FC IQF $9/kg"
+  again = each("HOSO", "U15", "10x1kg", "no glaze", "gross weight", "RC", "$8/kg")
+  expect refusal("{line} {again}").ends_with(" is given twice")
+  expect decoded("{line} IQF") == decoded(line)
+}
+
+test "a packing has no cut, grade or price" {
+  expect read_packing(
+    example_farm(),
+    "10% glaze {each("HLSO", "21/25", "$9/kg")}",
+  ) fails Unreadable { .. }
 }
 
 test "net weight and frozen count" {
