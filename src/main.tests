@@ -28,6 +28,28 @@ test "decode spells out the spec's example" with scenarios {
   })
 }
 
+test "decode says where the ice is by the weight's basis, and how it's counted by the count's"
+    with scenarios {
+  (weight, shrimp, place) = each(("gross weight", "8", "included in"), ("NW", "10", "on top of"))
+  (count, counted) = each(("RC", "without"), ("FC", "with"))
+  with_tool(() => {
+    stdout = run_command("decode", input: "HLSO 21/25 5x2kg 20% glaze {weight} {count}").stdout
+    expect stdout.contains("5 blocks of 2 kg, with {shrimp} kg of shrimp in all\n")
+    expect stdout.contains("20% ice, {place} the stated weight; pieces are counted {counted} it\n")
+  })
+}
+
+test "a price that's too large is said to be, and isn't ranked" with scenarios {
+  input = "HLSO 21/25 1x0.001g 99% glaze $999999999/block"
+  with_tool(() => {
+    expect run_command("decode", input: input).stdout
+      .contains("per block\n  live price   the price is too large to work out\n")
+    ranked = run_command("rank", input: input)
+    expect ranked.exit_code == 1 and ranked.stdout.starts_with("There are no offers to rank.\n")
+    expect ranked.stdout.ends_with("    the price is too large to work out\n")
+  })
+}
+
 test "decode flags what it can't read, and goes on" with scenarios {
   stdout = """
     Line 1: hello\u{fffd}
@@ -95,6 +117,18 @@ test "fit writes the packing, and glaze lifts a grade only in a stated frozen co
       .ends_with(":\nHLSO 21/25 per lb 10% glaze frozen count\n")
     expect run_command("fit --packing '$9/kg'", input: "27")
       == refused("--packing: the price isn't part of the packing")
+  })
+}
+
+test "fit offers nothing if no animal makes a grade" with scenarios {
+  stdout = """
+    Animals  By weight  Sampled weights   Grade
+          1     100.0%  2.000 to 2.000 g  (fit none)
+          1     100.0%  2.000 to 2.000 g  (whole sample)
+
+    """
+  with_tool(() => {
+    expect run_command("fit", input: "2") == CommandResult { stdout }
   })
 }
 

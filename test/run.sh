@@ -36,5 +36,14 @@ expect_text out 'the count unit is unknown'
 expect_exit 2 "$PROGRAM" decode missing
 expect_text err 'no such file or folder'
 
+expect_exit 2 "$PROGRAM" bogus
+expect_text err 'unknown command'
+
+# Lost output outweighs a flagged offer.
+if [ -w /dev/full ]; then
+  expect_exit 3 sh -c '"$PROGRAM" rank offers > /dev/full'
+  expect_text err 'the output is incomplete'
+fi
+
 expect_exit 0 "$PROGRAM" --help
 expect_text out usage
