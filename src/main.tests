@@ -1,6 +1,8 @@
 // These tests run the real main on a simulated machine.
+import random
 import server/scenarios { CommandResult, run_command, start_command, write_file }
 import ./helpers { farm_text }
+import ./market { Printed, farm_file, random_market }
 
 fn with_tool(scene: fn()) {
   scenarios.run(main, autostart: false, files: [("farm.txt", farm_text())], scene)
@@ -181,5 +183,22 @@ test "a reader that goes away ends the tool with 141" with scenarios {
     process = start_command("decode offers")
     process.close_output()
     expect process.wait_for_exit(1m) == 141
+  })
+}
+
+fn printed(arguments: Str, input: Str) -> Printed {
+  result = run_command(arguments, input: input)
+  expect result.stderr == ""
+  lines = result.stdout.lines().map(line => line.words().list().join(" "))
+  Printed { exit_code: result.exit_code, lines: lines.filter(line => not line.is_empty()) }
+}
+
+test "decode and rank print what a plain model does" (seed: u64) with scenarios {
+  var rng = random.new(seed)
+  offers = random_market(edit rng)
+  with_tool(() => {
+    write_file("farm.txt", farm_file())
+    expect printed("decode", offers.offers_file) == offers.decode()
+    expect printed("rank", offers.offers_file) == offers.rank()
   })
 }

@@ -1,0 +1,295 @@
+// A random market of offers, and what the commands should print for it. It's written from SPEC.md
+// and NOTES.md in exact fractions, and mustn't use any of the program's code.
+import random { Rng }
+
+table Unit | nanograms: Int    | in_words: Str {
+  g        | 1_000_000_000     | ""
+  kg       | 1_000_000_000_000 | " per kilogram"
+  oz       | 28_349_523_125    | ""
+  lb       | 453_592_370_000   | " per pound"
+}
+
+// Yields and glazes are in tenths of a percent.
+table Product | code: Str | share: Int | usual_unit: Unit? {
+  head_on     | "HOSO"    | 1000       | :kg
+  headless    | "HLSO"    | 650        | :lb
+  tail_on     | "PDTO"    | 565        | :lb
+  peeled      | "PUD"     | 540        | none
+}
+
+// A U grade runs from 0.
+data Counts { low: Int, high: Int }
+
+data Carton { blocks: Int, tenths: Int, unit: Unit, ice: Int, is_net: Bool, is_frozen_count: Bool }
+
+data Goods { product: Product, counts: Counts, stated_unit: Unit?, carton: Carton }
+
+type PricedBy = weight(Unit) | block | carton
+data Quote { cents: Int, is_in_euros: Bool, by: PricedBy }
+
+data Posting { line: Int, text: Text, goods: Goods, quote: Quote? }
+
+pub type Market { postings: List<Posting>, pub readonly offers_file: Text }
+
+pub fn farm_file() -> Text {
+  cuts = Product.all.map(product => {
+    unit: Text = if product.usual_unit is some(usual) { " per {usual.name}" } else { "" }
+    "cut {product.code} = {decimal(product.share, 1)}%{unit}: {product.name}\n"
+  })
+
+  "currency USD\ncurrency EUR = 1.0825\n" + cuts.join("")
+}
+
+// Writes `units` with so many decimal places.
+fn fixed(units: Int, places: Int) -> Text {
+  scale = Int(10).pow(places)
+  "{units / scale}.{(units % scale).zero_pad(places)}"
+}
+
+fn decimal(units: Int, places: Int) -> Text { fixed(units, places).without_trailing_zeros() }
+
+fn pick<T: Copy>(edit rng: Rng, choices: [T]) -> T { choices[rng.below(choices.size)] }
+
+// There are few enough counts that grades often overlap, touch or end alike.
+fn random_counts(edit rng: Rng) -> Counts {
+  high = 5 * rng.between(2, 12)
+  Counts { low: pick(edit rng, [0, high, high - 4, high - 4, high - 5, high - 9]), high }
+}
+
+fn random_carton(edit rng: Rng) -> Carton {
+  Carton {
+    blocks: rng.between(1, 12),
+    tenths: rng.between(1, 60),
+    unit: pick(edit rng, Unit.all),
+    ice: pick(edit rng, [0, 100, 125, 200, 999]),
+    is_net: rng.chance(0.4),
+    is_frozen_count: rng.chance(0.4),
+  }
+}
+
+fn random_goods(edit rng: Rng) -> Goods {
+  units: List<Unit?> = [none, none, none, :lb, :lb, :kg, :kg, :g, :oz]
+  Goods {
+    product: pick(edit rng, Product.all),
+    counts: random_counts(edit rng),
+    stated_unit: pick(edit rng, units),
+    carton: random_carton(edit rng),
+  }
+}
+
+fn random_quote(edit rng: Rng) -> Quote? {
+  if rng.chance(0.1) { return none }
+  by_weight = PricedBy.weight(pick(edit rng, Unit.all))
+  Quote {
+    cents: rng.between(1, 9999),
+    is_in_euros: rng.chance(0.3),
+    by: pick(edit rng, [by_weight, by_weight, :block, :carton]),
+  }
+}
+
+fn Unit.spelled(self, edit rng: Rng) -> Text {
+  if self is :kg | :lb and rng.chance(0.5) { "{@name}s" } else { @name }
+}
+
+fn Counts.spelled(self, edit rng: Rng) -> Text {
+  if @low == 0 { return "U{pick(edit rng, ["/", "-", ""])}{@high}" }
+  "{@low}{pick(edit rng, ["/", "-"])}{@high}"
+}
+
+fn Carton.parts(self, edit rng: Rng) -> List<Text> {
+  percent = "{decimal(@ice, 1)}%"
+  var parts: List<Text> = [
+    "{@blocks}{pick(edit rng, ["x", " × "])}{decimal(@tenths, 1)}{@unit.spelled(edit rng)}",
+    pick(edit rng, ["{percent} glaze", "{percent} glazed", "glaze {percent}", "glaze: {percent}"]),
+  ]
+  if @is_net { parts.push("net weight") } else if rng.chance(0.3) { parts.push("gross weight") }
+  if @is_frozen_count {
+    parts.push("frozen count")
+  } else if rng.chance(0.3) {
+    parts.push("real count")
+  }
+
+  parts
+}
+
+fn Quote.currency(self) -> Str {
+  if @is_in_euros { "EUR" } else { "USD" }
+}
+
+fn Quote.spelled(self, edit rng: Rng) -> Text {
+  amount = fixed(@cents, 2)
+  var amounts: List<Text> = ["{@currency()} {amount}", "{amount} {@currency()}"]
+  if not @is_in_euros { amounts.push("@{amount}") }
+  lot: Text = match @by {
+    :weight(unit) => unit.spelled(edit rng)
+    :block => pick(edit rng, ["block", "bag"])
+    :carton => "carton"
+  }
+
+  pick(edit rng, amounts) + pick(edit rng, ["/", " per "]) + lot
+}
+
+// Writes an offer with its parts in any order, and in any of their spellings.
+fn offer_text(edit rng: Rng, goods: Goods, quote: Quote?) -> Text {
+  var size = goods.counts.spelled(edit rng)
+  if goods.stated_unit is some(unit) {
+    size += pick(edit rng, ["/", " ", " per ", " pcs/", " count per "]) + unit.spelled(edit rng)
+  }
+
+  var parts = goods.carton.parts(edit rng)
+  parts.push(goods.product.code)
+  parts.push(size)
+  if quote is some(price) { parts.push(price.spelled(edit rng)) }
+  rng.shuffle(edit parts)
+
+  text = pick(edit rng, ["", "Acme: ", "Nord A/S: "])
+    + parts.join(pick(edit rng, [" ", ", ", "; ", " - "]))
+  if rng.chance(0.3) { text.upper_ascii() } else { text }
+}
+
+pub fn random_market(edit rng: Rng) -> Market {
+  var postings = List<Posting>(), lines = List<Text>()
+  for _ in 0..rng.between(0, 24) {
+    if rng.chance(0.2) { lines.push(pick(edit rng, ["", "# HLSO 21/25 @99/kg"])) }
+    var goods = random_goods(edit rng), quote = random_quote(edit rng)
+
+    // The same goods and price in another size make a tie.
+    if rng.chance(0.3) and rng.choice(postings) is some(earlier) {
+      goods = Goods { ..earlier.goods, counts: goods.counts }
+      quote = earlier.quote
+    }
+
+    text = offer_text(edit rng, goods, quote)
+    lines.push(text)
+    postings.push(Posting { line: lines.size, text, goods, quote })
+  }
+
+  Market { postings, offers_file: lines.join("\n") }
+}
+
+fn Goods.count_unit(self) -> Unit? {
+  unit = try (@stated_unit else @product.usual_unit)
+  if unit is :lb | :kg { unit } else { none }
+}
+
+// The live animals that make one counted pound or kilogram weigh `top / bottom` milligrams.
+fn Goods.live_milligrams(self) -> (Int, Int) {
+  unit = @count_unit() else panic("only goods with a unit are sized")
+  shrimp = if @carton.is_frozen_count { 1000 - @carton.ice } else { 1000 }
+  (unit.nanograms * shrimp, 1_000_000 * @product.share)
+}
+
+// The lightest animal that runs no more than `pieces` to the unit, in milligrams.
+fn Goods.lightest(self, pieces: Int) -> Int {
+  (top, bottom) = @live_milligrams()
+  top.ceil_div(bottom * pieces)
+}
+
+// The shrimp in a lot, in ten-thousandths of a nanogram.
+fn Carton.shrimp(self, by: PricedBy) -> i128 {
+  tenths_of_nanograms = match by {
+    :weight(unit) => 10 * unit.nanograms
+    :block => @tenths * @unit.nanograms
+    :carton => @blocks * @tenths * @unit.nanograms
+  }
+
+  i128(tenths_of_nanograms) * if @is_net { 1000 } else { 1000 - @ice }
+}
+
+// In ten-thousandths of a dollar.
+fn Posting.live_price(self) -> Int {
+  quote = @quote else panic("only an offer with a price is priced")
+  microdollars = i128(quote.cents) * if quote.is_in_euros { 10_825 } else { 10_000 }
+  shrimp_per_live_kilogram = i128(@goods.product.share) * 10_000_000_000_000
+  (top, bottom) = (microdollars * shrimp_per_live_kilogram, @goods.carton.shrimp(quote.by) * 100)
+  Int((2 * top + bottom) / (2 * bottom))
+}
+
+const unknown_unit = "the count unit is unknown: ask whether it's per lb or per kg"
+
+fn Posting.flag(self) -> Str? {
+  if @goods.count_unit() is none { return unknown_unit }
+  if @quote is none { "no price is given" } else { none }
+}
+
+fn Market.best_first(self) -> List<Posting> {
+  @postings
+    .filter(posting => posting.flag() is none)
+    .sorted_by(posting => (-posting.live_price(), posting.line))
+}
+
+fn Goods.size_in_words(self) -> Text {
+  low: Text = if @counts.low == 0 { "up" } else { "{@counts.low}" }
+  "{low} to {@counts.high} pieces{@count_unit()?.in_words else ""}"
+}
+
+fn Goods.live_weights(self) -> Text {
+  lightest = fixed(@lightest(@counts.high), 3)
+  if @counts.low == 0 { return "{lightest} g or more" }
+  "{lightest} to {fixed(@lightest(@counts.low), 3)} g"
+}
+
+// What a command prints, without its blank lines and with one space between words.
+pub data Printed { exit_code: Int, lines: List<Text> }
+
+fn Posting.decoded(self) -> List<Text> {
+  (product, carton) = (@goods.product, @goods.carton)
+  blocks = "{carton.blocks} block{if carton.blocks == 1 { "" } else { "s" }}"
+  kilograms = decimal(Int(carton.shrimp(:carton) / 10_000_000_000_000), 3)
+  place = if carton.is_net { "on top of" } else { "included in" }
+  counted = if carton.is_frozen_count { "with" } else { "without" }
+  ice = "{decimal(carton.ice, 1)}% ice, {place} the stated weight; pieces are counted {counted} it"
+  var lines: List<Text> = [
+    "Line {@line}: {@text}",
+    "cut {product.name} ({decimal(product.share, 1)}% of the live weight)",
+    "size {@goods.size_in_words()}",
+    "packing {blocks} of {decimal(carton.tenths, 1)} {carton.unit.name}, with {kilograms} kg of shrimp in all",
+    if carton.ice == 0 { "glaze none" } else { "glaze {ice}" },
+  ]
+
+  if @quote is some(quote) {
+    lot = match quote.by {
+      :weight(unit) => unit.name
+      :block => "block"
+      :carton => "carton"
+    }
+
+    lines.push("price {quote.currency()} {decimal(quote.cents, 2)} per {lot}")
+    lines.push("live price USD {fixed(@live_price(), 4)} per kg")
+  }
+
+  if @goods.count_unit() is none { return lines + ["FLAGGED {unknown_unit}"] }
+  lines + ["live weight {@goods.live_weights()} per animal"]
+}
+
+pub fn Market.decode(self) -> Printed {
+  has_flags = @postings.any(posting => posting.goods.count_unit() is none)
+  Printed {
+    exit_code: if has_flags { 1 } else { 0 },
+    lines: @postings.flat_map(posting => posting.decoded()),
+  }
+}
+
+fn Market.with_flags(self, take lines: List<Text>) -> Printed {
+  flagged = @postings.filter(posting => posting.flag() is not none)
+  if flagged.is_empty() { return Printed { exit_code: 0, lines } }
+  lines.push("FLAGGED, and left out of the ranking:")
+  for posting in flagged {
+    lines.push("Line {posting.line}: {posting.text}")
+    lines.push(posting.flag() else never)
+  }
+
+  Printed { exit_code: 1, lines }
+}
+
+pub fn Market.rank(self) -> Printed {
+  ranked = @best_first()
+  if ranked.is_empty() { return @with_flags(["There are no offers to rank."]) }
+  var lines: List<Text> = ["Rank USD/live kg Live weight Line Offer"]
+  for index, posting in ranked {
+    price = fixed(posting.live_price(), 4)
+    lines.push("{index + 1} {price} {posting.goods.live_weights()} {posting.line} {posting.text}")
+  }
+
+  @with_flags(lines)
+}
