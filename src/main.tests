@@ -2,7 +2,7 @@
 import random
 import server/scenarios { CommandResult, run_command, start_command, write_file }
 import ./helpers { farm_text }
-import ./market { Printed, farm_file, random_market }
+import ./market { Printed, farm_file, random_harvest, random_market }
 
 fn with_tool(scene: fn()) {
   scenarios.run(main, autostart: false, files: [("farm.txt", farm_text())], scene)
@@ -200,5 +200,26 @@ test "decode and rank print what a plain model does" (seed: u64) with scenarios 
     write_file("farm.txt", farm_file())
     expect printed("decode", offers.offers_file) == offers.decode()
     expect printed("rank", offers.offers_file) == offers.rank()
+  })
+}
+
+test "buyers prints what a plain model does" (seed: u64) with scenarios {
+  var rng = random.new(seed)
+  offers = random_market(edit rng)
+  trial = offers.buyers(edit rng)
+  with_tool(() => {
+    write_file("farm.txt", farm_file())
+    write_file("offers", offers.offers_file)
+    expect printed("buyers offers", trial.sample) == trial.printed
+  })
+}
+
+test "fit prints what a plain model does" (seed: u64) with scenarios {
+  var rng = random.new(seed)
+  harvest = random_harvest(edit rng)
+  trial = harvest.fit(edit rng)
+  with_tool(() => {
+    write_file("farm.txt", harvest.farm_file)
+    expect printed("fit {harvest.options}", trial.sample) == trial.printed
   })
 }

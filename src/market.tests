@@ -293,3 +293,116 @@ pub fn Market.rank(self) -> Printed {
 
   @with_flags(lines)
 }
+
+// How many pieces an animal runs to the unit, rounded up, has to be within the grade.
+fn Goods.takes(self, milligrams: Int) -> Bool {
+  (top, bottom) = @live_milligrams()
+  pieces = top.ceil_div(bottom * milligrams)
+  @counts.low <= pieces <= @counts.high
+}
+
+// Half of the animals are on the edge of a grade, or a milligram to either side of it.
+fn random_animals(edit rng: Rng, grades: [Goods]) -> List<Int> {
+  List.filled_by(rng.between(1, 40), _ => {
+    if rng.chance(0.5) and rng.choice(grades) is some(goods) {
+      (low, high) = (goods.counts.low, goods.counts.high)
+      edge = pick(edit rng, [high, low, low - 1].filter(pieces => pieces > 0))
+      return goods.lightest(edge) + rng.between(-1, 1)
+    }
+
+    rng.between(5000, 90_000)
+  })
+}
+
+fn sample_text(animals: [Int]) -> Text { animals.map(animal => fixed(animal, 3)).join(" ") }
+
+fn sample_row(animals: [Int], whole_sample: [Int], title: Str) -> Text {
+  total = whole_sample.sum()
+  permille = (2000 * animals.sum() + total) / (2 * total)
+  in_order = animals.sorted()
+  weights = "{fixed(in_order[0], 3)} to {fixed(in_order[in_order.size - 1], 3)} g"
+  "{animals.size} {fixed(permille, 1)}% {weights} {title}"
+}
+
+data Outlet { goods: Goods, title: Text }
+
+// Each outlet in turn takes all that it can of what's left. Returns the table, and the outlets
+// that got something.
+fn sell(outlets: [Outlet], animals: [Int], heading: Str) -> (List<Text>, List<Outlet>) {
+  var lines: List<Text> = ["Animals By weight Sampled weights {heading}"]
+  var left = copy animals, served = List<Outlet>()
+  for outlet in outlets {
+    taken = left.filter(animal => outlet.goods.takes(animal))
+    if taken.is_empty() { continue }
+    left.retain(animal => not taken.has(animal))
+    lines.push(sample_row(taken, animals, outlet.title))
+    served.push(outlet)
+  }
+
+  if not left.is_empty() { lines.push(sample_row(left, animals, "(fit none)")) }
+  lines.push(sample_row(animals, animals, "(whole sample)"))
+  (lines, served)
+}
+
+// A command's input, and what it should print.
+pub data Trial { sample: Text, printed: Printed }
+
+pub fn Market.buyers(self, edit rng: Rng) -> Trial {
+  outlets = @best_first().map(posting => Outlet {
+    goods: posting.goods,
+    title: "{posting.text} (USD {fixed(posting.live_price(), 4)}/live kg)",
+  })
+
+  animals = random_animals(edit rng, outlets.map(outlet => outlet.goods))
+  Trial {
+    sample: sample_text(animals),
+    printed: @with_flags(sell(outlets, animals, "Best offer").0),
+  }
+}
+
+// A farm with grades for each cut that has a unit, and the cut and packing to grade a pond for.
+pub type Harvest { grades: List<Goods>, pub readonly farm_file: Text, pub readonly options: Text }
+
+pub fn random_harvest(edit rng: Rng) -> Harvest {
+  var products = Product.all.filter(product => product.usual_unit is not none)
+  rng.shuffle(edit products)
+  product = pick(edit rng, products)
+  carton = random_carton(edit rng)
+
+  var file = farm_file(), grades = List<Goods>()
+  for listed in products {
+    ladder = List.filled_by(rng.between(1, 10), _ => random_counts(edit rng))
+    file += "grades {listed.code} = {ladder.map(counts => counts.spelled(edit rng)).join(" ")}\n"
+    if listed == product {
+      grades = ladder.map(counts => Goods { product, counts, stated_unit: none, carton })
+    }
+  }
+
+  var options = "--packing '{carton.parts(edit rng).join(" ")}'"
+  if product != products[0] { options += " --cut {product.code}" }
+  Harvest { grades, farm_file: file, options }
+}
+
+fn Goods.offer_line(self) -> Text {
+  low: Text = if @counts.low == 0 { "U" } else { "{@counts.low}" }
+  unit = @count_unit() else never
+  var line = "{@product.code} {low}/{@counts.high} per {unit.name}"
+  line += " {@carton.blocks}x{decimal(@carton.tenths, 1)}{@carton.unit.name}"
+  if @carton.ice > 0 or @carton.is_frozen_count { line += " {decimal(@carton.ice, 1)}% glaze" }
+  if @carton.is_net { line += " net weight" }
+  if @carton.is_frozen_count { line += " frozen count" }
+  line
+}
+
+pub fn Harvest.fit(self, edit rng: Rng) -> Trial {
+  // The largest shrimp come first, and of two grades that end alike, the narrower.
+  outlets = @grades
+    .sorted_by(goods => (goods.counts.high, goods.counts.high - goods.counts.low))
+    .map(goods => Outlet { goods, title: "{goods.product.code}, {goods.size_in_words()}" })
+  animals = random_animals(edit rng, @grades)
+  (table_lines, served) = sell(outlets, animals, "Grade")
+  var lines = table_lines
+  if not served.is_empty() { lines.push("Offer lines:") }
+  for outlet in served { lines.push(outlet.goods.offer_line()) }
+  Trial { sample: sample_text(animals), printed: Printed { exit_code: 0, lines } }
+}
