@@ -29,6 +29,16 @@ test "nor is a unit that the program doesn't know" {
   expect reading_of("{head}: HLSO 21/25 @9/kg") is :unreadable(_)
 }
 
+test "a slash needs an initial or a number on both sides to be part of a name" {
+  head = each("Acme 40/catty", "Acme /t", "Acme (/t)", "Acme A/1")
+  expect reading_of("{head}: HLSO 21/25 @9/kg") is :unreadable(_)
+}
+
+test "a # inside a line doesn't make it a comment" {
+  expect read_entries(example_farm(), "Acme #2: HLSO 21/25\nHLSO 21/25 # net weight")
+    is [Entry { reading: :offer(_), .. }, Entry { reading: :unreadable(_), .. }]
+}
+
 test "each word that sets a figure keeps the text before the colon, even by itself" {
   word = each("%", "glaze", "glazed", "net", "weight", "count", "per", "USD", "€")
   expect reading_of("Acme {word}: HLSO 21/25 10% glaze @9/kg") is :unreadable(_)

@@ -167,6 +167,21 @@ test "buyers gives an animal only to the best offer that it fits" with scenarios
   })
 }
 
+test "prices are in the farm's own currency, whichever that is" with scenarios {
+  with_tool(() => {
+    write_file(
+      "farm.txt",
+      "currency USD = 35\ncurrency THB\ncurrency PAR = 1\ncut A = 100% per kg: a",
+    )
+    write_file("offers", "A 30/40 @170/kg\nA 30/40 USD 5/kg")
+    expect run_command("decode offers").stdout
+      .contains("THB 170 per kg\n  live price   THB 170.0000")
+    expect run_command("rank offers").stdout.starts_with("Rank  THB/live kg")
+    expect run_command("buyers offers", input: "30").stdout
+      .contains("A 30/40 USD 5/kg (THB 175.0000/live kg)")
+  })
+}
+
 test "a file that's missing or wrong ends the run with 2" with scenarios {
   with_tool(() => {
     expect run_command("decode x") == refused("x: no such file or folder")

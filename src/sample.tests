@@ -11,6 +11,10 @@ test "one bad weight refuses the sample" {
   expect read_sample("# nothing") fails Unreadable { .. }
 }
 
+test "a weight in another unit isn't taken for grams" {
+  expect read_sample("30 {each("kg", "lb", "oz", "mg")}") fails BadLine { number: 1, .. }
+}
+
 fn head_on(fewest: Count, most: Count) -> Sizing {
   Sizing { grade: Grade { fewest, most }, unit: :kg, cut_yield: 100, ice: 0 }
 }
