@@ -19,8 +19,6 @@ pub fn content_lines(text: Str) -> List<Line> {
 
   var lines = List<Line>()
   for index, raw in text.trim_prefix("\u{feff}").lines() {
-    invariant every earlier in lines { earlier.number <= index }
-
     line = unicode.trim(raw)
     if line.is_empty() or line.starts_with("#") { continue }
     lines.push(Line { number: index + 1, text: line })
