@@ -38,20 +38,34 @@ ranking needs a price. The parts may come in any order, and in upper or lower ca
 | Price | `USD 9/kg`, `78 EUR per carton`, or `@ 9/kg` in the farm's currency. Per kg, g, lb, oz, block, bag or carton |
 
 ## What's proved
+The proofs begin once the files have been read into offers, grades and weights, and end before the
+results are put into words.
+
 - **Glaze is taken off before any weight is used as shrimp.** A price per live kilogram is the price
-  of a kilogram of deglazed shrimp times the yield, to the nearest 0.0001. A live weight is right to
-  the milligram. Turning a pack or a price's unit into a weight is only tested.
-- **Each sampled animal is counted once,** under one grade or as fitting none. It goes to the first
-  grade in the list that it fits, so animals of equal weight go to the same one. Putting the farm's
-  grades in order is only tested.
+  of a kilogram of deglazed shrimp times the yield, to the nearest 0.0001, whether it's quoted by
+  weight, by the block or by the carton. A live weight is right to the milligram. Telling from the
+  line what the glaze, the units and the price are is only tested.
+- **Each sampled animal is counted once,** under one grade or offer, or as fitting none. It's counted
+  as fitting none only if that's so, and animals of equal weight go to the same place.
+- **`fit` gives an animal to the largest grade that it makes,** whatever the order of the grades in
+  the farm file. The farm offers only grades that a sampled animal makes, in the cut and packing that
+  they were graded for. Finding the cut that `--cut` names is only tested.
+- **`buyers` gives an animal to the first offer in the ranking that it fits,** so no ranked offer that
+  it fits pays more.
 - **No animal goes to a grade that it's too light for,** and none falls between neighbors such as
-  21/25 and 26/30, or makes both. The farm offers only grades that a sampled animal makes.
+  21/25 and 26/30, or makes both.
 - **An offer whose count unit is unknown is flagged and isn't ranked.** Telling from the line that
-  the unit is unknown is only tested.
-- **The ranking never puts a lower live price above a higher one.** Each offer is either ranked or
-  flagged, and one that has a count unit and a workable price is always ranked.
+  the unit is unknown is only tested, and so is telling a unit from a buyer's name (see the open
+  questions in NOTES.md).
+- **The ranking never puts a lower live price above a higher one,** and equal prices keep the order
+  of their lines. Each offer is either ranked or flagged, and one that has a count unit and a workable
+  price is always ranked. Telling an offer from a blank line or a comment is only tested.
 
 **Checked on every run:** each offer line that's written reads back as the same offer.
 
-**Only tested:** reading the three files, and wording the results. Whole offer lines are also
-compared with a plain model of the arithmetic.
+**Only tested:** reading the three files and the command line, passing them to the proved code, and
+wording the results. Each built-in spelling of a unit, a lot and the glaze has a test. What all four
+commands print, apart from spacing, is compared with a plain model (src/market.tests) on random
+offers, grades and samples. That model has no aliases, terms or unreadable lines, which are tested by
+example. It isn't proved that the program never crashes, but that's tested on jumbled lines and the
+largest numbers.
