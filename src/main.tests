@@ -192,6 +192,15 @@ test "a file that's missing or wrong ends the run with 2" with scenarios {
   })
 }
 
+test "a comment in a file with CR line ends doesn't hide the lines after it" with scenarios {
+  with_tool(() => {
+    expect run_command("rank", input: "# Monday\rHLSO 21/25 $9/kg\r").stdout
+      .ends_with(" 2  HLSO 21/25 $9/kg\n")
+    expect run_command("fit", input: "20 21\r\n# second cast\r22 23\r").stdout
+      .contains("4     100.0%  20.000 to 23.000 g  (whole sample)\n")
+  })
+}
+
 test "a reader that goes away ends the tool with 141" with scenarios {
   with_tool(() => {
     write_file("offers", "HLSO 21/25")
