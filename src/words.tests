@@ -13,6 +13,42 @@ test "lines keep their numbers past comments and blanks" {
   expect content_lines("\u{feff}# note\r\n\r\n a \r\n") == [Line { number: 3, text: "a" }]
 }
 
+// Every way that Unicode ends a line.
+table LineEnd | text: Str {
+  lf          | "\n"
+  cr_lf       | "\r\n"
+  cr          | "\r"
+  vertical    | "\u{b}"
+  page        | "\u{c}"
+  next_line   | "\u{85}"
+  line        | "\u{2028}"
+  paragraph   | "\u{2029}"
+}
+
+type LineKind = blank | comment | content
+
+test "each line with content is kept, with its number, however the lines end" (
+  lines: List<(LineKind, LineEnd)>,
+) {
+  var file = "", wanted = List<Line>()
+  for index, (kind, end) in lines {
+    text = "line\t#{index}\u{a0}of the file"
+    match kind {
+      :blank => file += " "
+      :comment => file += " # {text}"
+      :content => {
+        file += text
+        wanted.push(Line { number: index + 1, text })
+      }
+    }
+
+    file += end.text
+  }
+
+  expect content_lines(file) == wanted
+  expect content_lines(file + "last") == wanted + [Line { number: lines.size + 1, text: "last" }]
+}
+
 fn grade_in(text: Str) -> Grade {
   var words = Words(split(text))
   words.read_grade()
