@@ -15,7 +15,8 @@ It exits with 1 if an offer was flagged (as one in the example is), with 2 for a
 file, and with 3 if the output couldn't be written.
 
 ## The files
-In all three, blank lines and lines that begin with `#` are skipped.
+In all three, blank lines and lines that begin with `#` are skipped. A line ends with LF, CR, CR LF
+or any other of Unicode's line ends.
 
 **The farm file** has the cuts and their yields, the grades, currencies and abbreviations. It's
 `farm.txt` in the working folder, or `--farm FILE`. Start from [examples/farm.txt](examples/farm.txt),

@@ -18,13 +18,19 @@ pub fn content_lines(text: Str) -> List<Line> {
   }
 
   var lines = List<Line>()
-  for index, raw in text.trim_prefix("\u{feff}").lines() {
+  plain = text.trim_prefix("\u{feff}").replace("\r\n", "\n")
+  for index, raw in unicode.split_where(plain, is_line_end) {
     line = unicode.trim(raw)
     if line.is_empty() or line.starts_with("#") { continue }
     lines.push(Line { number: index + 1, text: line })
   }
 
   lines
+}
+
+// These are all of Unicode's line ends. With fewer, a comment could swallow the lines after it.
+fn is_line_end(c: Char) -> Bool {
+  c is '\n' | '\r' | '\u{b}' | '\u{c}' | '\u{85}' | '\u{2028}' | '\u{2029}'
 }
 
 type Kind = space | number | letter | symbol
