@@ -48,3 +48,9 @@ test "a name may have initials, a date or a word that sets no figure" {
   name = each("c/o Acme", "Acme 7/1/2027", "Frozen Block Co.", "Goz & Sons", "IQF", "")
   expect reading_of("{name}: HLSO 21/25 @9/kg") == reading_of("HLSO 21/25 @9/kg")
 }
+
+test "a grade before the colon isn't taken for a name" {
+  expect reading_of("21/25: HLSO $9/kg") == reading_of("HLSO 21/25 $9/kg")
+  expect reading_of("21/25: HLSO 26/30 $9/kg") == :unreadable("the grade is given twice")
+  expect reading_of("Acme HLSO 21/25: HOSO 30/40 $5/kg") is :unreadable(_)
+}
