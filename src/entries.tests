@@ -1,4 +1,6 @@
+import random
 import ./helpers { example_farm }
+import ./market { random_parts }
 
 fn reading_of(text: Str) -> Reading { read_entries(example_farm(), text)[0].reading }
 
@@ -53,4 +55,19 @@ test "a grade before the colon isn't taken for a name" {
   expect reading_of("21/25: HLSO $9/kg") == reading_of("HLSO 21/25 $9/kg")
   expect reading_of("21/25: HLSO 26/30 $9/kg") == :unreadable("the grade is given twice")
   expect reading_of("Acme HLSO 21/25: HOSO 30/40 $5/kg") is :unreadable(_)
+}
+
+test "no part of an offer is lost by putting a colon after it" (seed: u64) {
+  var rng = random.new(seed)
+  parts = random_parts(edit rng)
+  line = parts.join(" ")
+  expect reading_of(line) is :offer(_)
+  for colon in 1..=parts.size {
+    (head, tail) = (parts[..colon].join(" "), parts[colon..].join(" "))
+    expect reading_of("{head}: {tail}") == reading_of(line)
+    expect reading_of("{head}: {line}") is :unreadable(_)
+
+    // One part may pass for some of a name, as in "PD Seafoods", but two can't.
+    if colon > 1 { expect reading_of("Acme {head}: {line}") is :unreadable(_) }
+  }
 }

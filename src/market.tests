@@ -129,8 +129,8 @@ fn Quote.spelled(self, edit rng: Rng) -> Text {
   pick(edit rng, amounts) + pick(edit rng, ["/", " per "]) + lot
 }
 
-// Writes an offer with its parts in any order, and in any of their spellings.
-fn offer_text(edit rng: Rng, goods: Goods, quote: Quote?) -> Text {
+// An offer's parts in any order, and in any of their spellings.
+fn offer_parts(edit rng: Rng, goods: Goods, quote: Quote?) -> List<Text> {
   var size = goods.counts.spelled(edit rng)
   if goods.stated_unit is some(unit) {
     size += pick(edit rng, ["/", " ", " per ", " pcs/", " count per "]) + unit.spelled(edit rng)
@@ -141,7 +141,16 @@ fn offer_text(edit rng: Rng, goods: Goods, quote: Quote?) -> Text {
   parts.push(size)
   if quote is some(price) { parts.push(price.spelled(edit rng)) }
   rng.shuffle(edit parts)
+  parts
+}
 
+pub fn random_parts(edit rng: Rng) -> List<Text> {
+  (goods, quote) = (random_goods(edit rng), random_quote(edit rng))
+  offer_parts(edit rng, goods, quote)
+}
+
+fn offer_text(edit rng: Rng, goods: Goods, quote: Quote?) -> Text {
+  parts = offer_parts(edit rng, goods, quote)
   text = pick(edit rng, ["", "Acme: ", "Nord A/S: "])
     + parts.join(pick(edit rng, [" ", ", ", "; ", " - "]))
   if rng.chance(0.3) { text.upper_ascii() } else { text }
