@@ -42,7 +42,8 @@
 - Text before a colon isn't taken as the buyer's name if it has a word that could change the figures:
   `%`, `glaze`, `glazed`, `net`, `weight`, `count`, `per`, a weight unit, a currency, or a slash that
   isn't between two initials (`A/S`) or two numbers. It's read as part of the offer, and may get it
-  flagged.
+  flagged. So is text that has both a cut and a grade, or one of them and no unknown word. `1/7:` is
+  a grade, but `1/7/2027:` is a date.
 - A point is always a decimal point, and a number with a comma in it is refused. Numbers are below a
   billion, with up to 2 decimals in a percentage, 3 in a weight, 4 in a price and 8 in a rate.
 - The farm file can't redefine a built-in word, and an alias can only use names defined above it. The

@@ -2,8 +2,8 @@
 import unicode
 import ./farm { Farm }
 import ./offer { Offer }
-import ./shorthand { weight_unit }
-import ./words { Line, content_lines, is_number }
+import ./shorthand { begins_grade, weight_unit }
+import ./words { Line, Words, content_lines, is_number }
 
 pub type Reading = offer(Offer) | unreadable(reason: Text)
 
@@ -37,10 +37,32 @@ fn read_entry(farm: Farm, line: Line) -> Entry {
 fn without_buyer(farm: Farm, text: Str) -> Text {
   (name, some(rest)) = text.cut(':') else return text
   head = farm.vocabulary.words_of(name)
-  names_cut = head.all(word => farm.vocabulary.knows(word))
-    and head.any(word => farm.vocabulary.meaning(word) is some(:cut(_)))
   has_figures = head.any(word => changes_figures(farm, word)) or has_unit_slash(head)
-  if names_cut or has_figures { text } else { rest }
+  if names_goods(farm, head) or has_figures { text } else { rest }
+}
+
+// Among other words, a cut or a grade alone may be part of a name, as in PD Seafoods or 7-11 Foods.
+fn names_goods(farm: Farm, head: [Text]) -> Bool {
+  has_cut = head.any(word => farm.vocabulary.meaning(word) is some(:cut(_)))
+  is_all_known = head.all(word => farm.vocabulary.knows(word))
+  if is_all_known { has_cut or has_grade(head) } else { has_cut and has_grade(head) }
+}
+
+// A date such as 7/1/2027 isn't a grade, and nor is a U that has no count.
+fn has_grade(head: [Text]) -> Bool {
+  if not head.any(word => is_number(word)) { return false }
+  var line = Words(head)
+  while not line.is_at_end() {
+    if not begins_grade(line) {
+      line.skip()
+    } else if line.peek(3) == line.peek(1) and is_number(line.peek(4)) {
+      line.skip(5)
+    } else {
+      return true
+    }
+  }
+
+  false
 }
 
 // Without one of these words an offer could still be read, but with the wrong size or price.

@@ -51,6 +51,11 @@ test "a name may have initials, a date or a word that sets no figure" {
   expect reading_of("{name}: HLSO 21/25 @9/kg") == reading_of("HLSO 21/25 @9/kg")
 }
 
+test "a date, a U or a name that has a grade in it is still passed over" {
+  name = each("7/1/2027", "1/7/27", "2027-01-07", "U", "7-11 Foods", "PD Seafoods 7/1/2027")
+  expect reading_of("{name}: HLSO 21/25 @9/kg") == reading_of("HLSO 21/25 @9/kg")
+}
+
 test "a grade before the colon isn't taken for a name" {
   expect reading_of("21/25: HLSO $9/kg") == reading_of("HLSO 21/25 $9/kg")
   expect reading_of("21/25: HLSO 26/30 $9/kg") == :unreadable("the grade is given twice")

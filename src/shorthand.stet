@@ -144,7 +144,7 @@ fn Draft.read_part(edit self, farm: Farm, edit line: Words) -> Part {
   }
 }
 
-fn begins_grade(line: Words) -> Bool {
+pub fn begins_grade(line: Words) -> Bool {
   line.peek() == "u"
     or (is_number(line.peek()) and line.peek(1) is "/" | "-" and is_number(line.peek(2)))
 }
