@@ -76,3 +76,8 @@ test "no part of an offer is lost by putting a colon after it" (seed: u64) {
     if colon > 1 { expect reading_of("Acme {head}: {line}") is :unreadable(_) }
   }
 }
+
+test "a unit, a glaze or a currency before the colon isn't dropped for its spelling" {
+  head = each("(pounds)", "pounds", "(libras)", "㎏", "20 percent glazing", "20％ ice", "£")
+  expect reading_of("Acme {head}: HOSO 21/25 @9/kg") is :unreadable(_)
+}
