@@ -1,5 +1,6 @@
 import random
-import ./helpers { example_farm }
+import unicode
+import ./helpers { example_farm, farm_text }
 import ./market { random_parts }
 
 fn reading_of(text: Str) -> Reading { read_entries(example_farm(), text)[0].reading }
@@ -80,4 +81,54 @@ test "no part of an offer is lost by putting a colon after it" (seed: u64) {
 test "a unit, a glaze or a currency before the colon isn't dropped for its spelling" {
   head = each("(pounds)", "pounds", "(libras)", "㎏", "20 percent glazing", "20％ ice", "£")
   expect reading_of("Acme {head}: HOSO 21/25 @9/kg") is :unreadable(_)
+}
+
+fn is_passed_over(farm: Farm, name: Str) -> Bool {
+  read_entries(farm, "{name}: HOSO 21/25 @9/kg") is [Entry { reading: :offer(_), .. }]
+}
+
+test "a remark in brackets isn't passed over, whatever it says" (remark: List<Char>) {
+  (open, close) = each(("(", ")"), ("[", "]"), ("\{", "}"), ("（", "）"), ("【", "】"))
+  letters = remark.filter(c => unicode.is_letter(c)).map(c => "{c}").join("")
+  expect not is_passed_over(example_farm(), "Acme {open}{letters}{close}")
+}
+
+test "no currency sign is passed over, and no other way to type what isn't" {
+  example = example_farm()
+  for code in 0..0x20000 {
+    c = Char.of(u32(code)) else continue
+    plain = unicode.nfkc("{c}")
+    is_figure = unicode.category(c) is :currency_symbol
+      or (plain != "{c}" and plain.is_ascii() and not is_passed_over(example, "Acme {plain} Ltd"))
+
+    // A colon would end the name, so it isn't a way to type any of it.
+    if is_figure and not plain.contains(":") { expect not is_passed_over(example, "Acme {c} Ltd") }
+  }
+}
+
+test "no English word for a unit, the glaze or a currency is passed over" {
+  words = "pound pounds kilo kilos kilogram kilograms kilogramme kilogrammes gram grams gramme"
+    + " grammes ounce ounces catty catties percent pct glazing deglazed nett dollars euros"
+  bare = Farm.parse("currency USD\ncut HOSO = 100% per kg: whole")
+  for word in words.words() { expect not is_passed_over(bare, "Acme {word} Ltd") }
+}
+
+test "ordinary names in any script are passed over" {
+  name = each(
+    "Acme (Thailand) Ltd",
+    "Euro Ice & Sons™",
+    "O'Neil-Smith, Inc.",
+    "joe@acme.example",
+    "\u{200e}Mariscos Pen\u{303}a 🦐",
+    "ร้านกุ้งน้ำจืด",
+    "ＡＢＣ水産",
+  )
+  expect is_passed_over(example_farm(), name)
+}
+
+test "a doubtful name is passed over once the farm file has it as a term" {
+  name = each("Oz Seafoods", "J. G. Smith", "Smith/Jones", "Acme (UK)", "Pound & Sons")
+  listed = Farm.parse(farm_text() + "term {name} = a buyer")
+  expect not is_passed_over(example_farm(), name)
+  expect is_passed_over(listed, name) and not is_passed_over(listed, "{name} (pounds)")
 }
