@@ -11,9 +11,11 @@
 4. **Where does an animal between two grades go?** Its count is rounded up. One that makes exactly
    25 to the pound is a 21/25, and one that makes 25.01 is a 26/30.
 5. **Should the farm file list the buyers?** A name is free text, so it can't always be told from a
-   unit. We flag the doubtful ones, such as `Oz Seafoods:` and `Smith/Jones:`. But a word that the
-   program doesn't know passes for a name: `Acme (pounds): HOSO 21/25` is counted per kilogram, the
-   cut's usual unit, unless the farm file has `alias pounds = lb`.
+   unit. We flag the doubtful ones, such as `Oz Seafoods:` and `Acme (UK):`, unless the farm file has
+   them as terms. But a bare word that the program doesn't know still passes for a name, unless the
+   farm file defines it: `Acme libras: HOSO 21/25` is counted per kilogram, and in `Acme GBP:` the
+   currency is lost. Passing over only listed names would end that, but each new buyer's offers would
+   be flagged until the buyer was listed.
 
 ## Rules that must always hold
 1. Glaze never counts as shrimp weight.
@@ -39,11 +41,14 @@
 - A line with no glaze has none. One that says `frozen count` or `gross weight` must state its glaze.
 - An unknown word, or a part that's given twice, flags the whole offer. One bad line in the farm file
   or a sample stops the command.
-- Text before a colon isn't taken as the buyer's name if it has a word that could change the figures:
-  `%`, `glaze`, `glazed`, `net`, `weight`, `count`, `per`, a weight unit, a currency, or a slash that
-  isn't between two initials (`A/S`) or two numbers. It's read as part of the offer, and may get it
-  flagged. So is text that has both a cut and a grade, or one of them and no unknown word. `1/7:` is
-  a grade, but `1/7/2027:` is a date.
+- Text before a colon is read as part of the offer, which may get it flagged, if it has:
+  - a word that could change the figures: `%`, `percent`, `pct`, `glaze`, `glazed`, `glazing`,
+    `deglazed`, `net`, `nett`, `weight`, `count`, `per`, a weight unit (`lb` or `pounds`), a currency
+    of the farm's, any currency sign, `dollars` or `euros`. Forms such as `㎏` and `％` count too.
+  - a slash that isn't between two initials (`A/S`) or two numbers.
+  - brackets at its end. `Acme (Thailand) Ltd:` is a name.
+  - both a cut and a grade, or one of them and no unknown word. `1/7:` is a grade, but `1/7/2027:` is
+    a date.
 - A point is always a decimal point, and a number with a comma in it is refused. Numbers are below a
   billion, with up to 2 decimals in a percentage, 3 in a weight, 4 in a price and 8 in a rate.
 - The farm file can't redefine a built-in word, and an alias can only use names defined above it. The

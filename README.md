@@ -25,7 +25,8 @@ which explains each kind of line, and put in your own yields.
 **A sample** is the live weights of single animals in grams, any number to a line.
 
 **Offers** are one to a line, after an optional `Buyer:`. The cut and the grade are required, and
-ranking needs a price. The parts may come in any order, and in upper or lower case.
+ranking needs a price. The parts may come in any order, and in upper or lower case. If a buyer's name
+is taken for part of the offer and flagged, add it to the farm file as `term Oz Seafoods = a buyer`.
 
 | Part | Written as |
 |-|-|

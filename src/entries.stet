@@ -3,7 +3,7 @@ import unicode
 import ./farm { Farm }
 import ./offer { Offer }
 import ./shorthand { begins_grade, weight_unit }
-import ./words { Line, Words, content_lines, is_number }
+import ./words { Line, Words, content_lines, is_number, split }
 
 pub type Reading = offer(Offer) | unreadable(reason: Text)
 
@@ -36,9 +36,25 @@ fn read_entry(farm: Farm, line: Line) -> Entry {
 // What comes before a colon is the buyer's name, unless it reads as part of the offer.
 fn without_buyer(farm: Farm, text: Str) -> Text {
   (name, some(rest)) = text.cut(':') else return text
-  head = farm.vocabulary.words_of(name)
+  head = farm.vocabulary.words_of(name).flat_map(word => plainly(farm, word))
   has_figures = head.any(word => changes_figures(farm, word)) or has_unit_slash(head)
-  if names_goods(farm, head) or has_figures { text } else { rest }
+  if names_goods(farm, head) or has_figures or ends_with_remark(head) { text } else { rest }
+}
+
+// Spells out the likes of ㎏ and ％. The farm's own names stay as they are, and so does a sign like
+// ₨.
+fn plainly(farm: Farm, word: Text) -> List<Text> {
+  if farm.vocabulary.knows(word) or is_sign(word, :currency_symbol) { return [word] }
+  farm.vocabulary.words_of(unicode.nfkc(word))
+}
+
+// Whatever is in the brackets of "Acme (libras)" may be about the offer.
+fn ends_with_remark(head: [Text]) -> Bool {
+  head.last() is some(word) and is_sign(word, :close_punctuation)
+}
+
+fn is_sign(word: Str, kind: unicode.Category) -> Bool {
+  word.char_list() is [sign] and unicode.category(sign) == kind
 }
 
 // Among other words, a cut or a grade alone may be part of a name, as in PD Seafoods or 7-11 Foods.
@@ -65,11 +81,21 @@ fn has_grade(head: [Text]) -> Bool {
   false
 }
 
+// An offer can only use these through an alias, but a buyer who writes one still means it.
+const spelled_out = Set.of(
+  split(
+    "pound pounds kilo kilos kilogram kilograms kilogramme kilogrammes gram grams gramme grammes"
+      + " ounce ounces catty catties percent pct glazing deglazed nett dollars euros"
+  )
+)
+
 // Without one of these words an offer could still be read, but with the wrong size or price.
 fn changes_figures(farm: Farm, word: Str) -> Bool {
   word is "%" | "glaze" | "glazed" | "net" | "weight" | "count" | "per"
     or weight_unit(word) is not none
     or farm.vocabulary.meaning(word) is some(:currency(_))
+    or is_sign(word, :currency_symbol)
+    or spelled_out.has(word)
 }
 
 // A slash may bring in any count unit, as in /catty, unless it's one of those in A/S or 7/1/2027.
