@@ -127,3 +127,7 @@ test "a doubtful line is refused, with the reason" {
   expect refusal("HLSO 21/25 {each("$9", "@9 GBP/kg")}")
     .starts_with("expected what the price is for")
 }
+
+test "a price with a minus sign isn't read as positive" {
+  expect refusal("HLSO 21/25 {each("-9 USD", "-$0.50")}/kg") == "a price can't have a minus sign"
+}
