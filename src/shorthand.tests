@@ -1,4 +1,6 @@
-import ./helpers { example_farm }
+import random
+import ./helpers { example_farm, farm_text }
+import ./market { random_parts }
 import ./offer { Basis }
 
 fn decoded(text: Str) -> Offer { read_offer(example_farm(), text) }
@@ -130,4 +132,31 @@ test "a doubtful line is refused, with the reason" {
 
 test "a price with a minus sign isn't read as positive" {
   expect refusal("HLSO 21/25 {each("-9 USD", "-$0.50")}/kg") == "a price can't have a minus sign"
+}
+
+test "a dash only separates parts, unless it's the sign of the price" (seed: u64) {
+  dashing = Farm.parse(farm_text() + "alias – = -\nalias − = -")
+  var rng = random.new(seed)
+  parts = random_parts(edit rng)
+  dash = rng.choice(["-", "–", "−"]) else never
+  plain = read_offer(dashing, parts.join(" "))
+  for between in [" {dash} ", "{dash}", "{dash} ", "{dash}{dash}"] {
+    expect read_offer(dashing, parts.join(between)) == plain
+  }
+
+  for index, part in parts {
+    is_price = ["USD", "EUR", "@"].any(mark => part.contains(mark))
+    for gap in [" ", "\u{a0}", ",", ";", ":", "(", " - "] {
+      signed = "{parts[..index].join(" ")}{gap}{dash}{parts[index..].join(" ")}"
+      if is_price {
+        expect read_offer(dashing, signed) fails Unreadable { .. }
+      } else {
+        expect read_offer(dashing, signed) == plain
+      }
+    }
+  }
+}
+
+test "the dash of a grade isn't the sign of the price after it" {
+  expect decoded("HLSO 21 -25 {each("USD 9", "$9")}/kg") == decoded("HLSO 21/25 $9/kg")
 }
