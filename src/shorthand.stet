@@ -4,7 +4,7 @@ import ./farm { Farm }
 import ./measures { Amount, CountUnit, Glaze, Money, Quantity, Thousandths, WeightUnit }
 import ./offer { Currency, Cut, Lot, Offer, Pack, Packing, Price }
 import ./sizing { Grade }
-import ./words { Unreadable, Words, is_number }
+import ./words { Unreadable, Words, after_minus_signs, is_number }
 
 table Part | title: Str {
   cut      | "the cut"
@@ -49,6 +49,10 @@ pub fn read_offer(farm: Farm, text: Str) -> Offer {
 
   var price: Price? = none
   if draft.quote is some(quote) {
+    if after_minus_signs(text).any(rest => starts_with_quote(farm, rest)) {
+      fail Unreadable { reason: "a price can't have a minus sign" }
+    }
+
     lot = priced_lot(quote.per, draft.packing.pack)
       else fail Unreadable { reason: "a price per block or carton needs a pack, such as 6x1.8kg" }
     price = Price { amount: quote.amount, currency: quote.currency, lot }
@@ -225,6 +229,13 @@ fn read_quote(farm: Farm, edit line: Words) -> Quote {
 
   line.skip()
   Quote { amount, currency, per }
+}
+
+fn starts_with_quote(farm: Farm, text: Str) -> Bool {
+  var line = Words(farm.vocabulary.words_of(text))
+  if not begins_price(farm, line) { return false }
+  _ = read_quote(farm, edit line) catch _ { return false }
+  true
 }
 
 fn read_currency(farm: Farm, edit line: Words) -> Currency? {

@@ -60,6 +60,24 @@ pub fn split(text: Str) -> List<Text> {
   words
 }
 
+// The text from each minus sign up to the next. That's a dash that touches only what follows it,
+// which can't be seen once the text is split.
+pub fn after_minus_signs(text: Str) -> List<Text> {
+  chars = text.char_list()
+  var pieces = List<Text>(), previous = Char(' ')
+  for index, c in chars {
+    is_minus = (c == '−' or unicode.category(c) is :dash_punctuation)
+      and (previous.is_space() or previous is ',' | ';' | ':' | '(')
+      and chars.get(index + 1) is some(next)
+      and not next.is_space()
+    if is_minus { pieces.push("") } else if edit pieces.last() is some(piece) { piece.push_char(c) }
+
+    previous = c
+  }
+
+  pieces
+}
+
 pub fn is_number(word: Str) -> Bool { word.get(0) is some(first) and first.is_digit() }
 
 // The words of a line that haven't been read yet.
