@@ -1,0 +1,84 @@
+// Tells a buyer's name from the start of an offer. A name is free text, so this can't be exact. In
+// doubt the text is kept, since a flag gets noticed and a dropped unit doesn't.
+import unicode
+import ./farm { Farm }
+import ./shorthand { begins_grade, weight_unit }
+import ./words { Words, is_number, split }
+
+// What comes before a colon is the buyer's name, unless it reads as part of the offer.
+pub fn without_buyer(farm: Farm, text: Str) -> Text {
+  (name, some(rest)) = text.cut(':') else return text
+  head = farm.vocabulary.words_of(name).flat_map(word => plainly(farm, word))
+  has_figures = head.any(word => changes_figures(farm, word)) or has_unit_slash(head)
+  if names_goods(farm, head) or has_figures or ends_with_remark(head) { text } else { rest }
+}
+
+// Spells out the likes of ㎏ and ％. It leaves the farm's own names, and signs such as ₨.
+fn plainly(farm: Farm, word: Text) -> List<Text> {
+  if farm.vocabulary.knows(word) or is_sign(word, :currency_symbol) { return [word] }
+  farm.vocabulary.words_of(unicode.nfkc(word))
+}
+
+// Whatever is in the brackets of "Acme (libras)" may be about the offer.
+fn ends_with_remark(head: [Text]) -> Bool {
+  head.last() is some(word) and is_sign(word, :close_punctuation)
+}
+
+fn is_sign(word: Str, kind: unicode.Category) -> Bool {
+  word.char_list() is [sign] and unicode.category(sign) == kind
+}
+
+// Among other words, a cut or a grade alone may be part of a name, as in PD Seafoods or 7-11 Foods.
+fn names_goods(farm: Farm, head: [Text]) -> Bool {
+  has_cut = head.any(word => farm.vocabulary.meaning(word) is some(:cut(_)))
+  is_all_known = head.all(word => farm.vocabulary.knows(word))
+  if is_all_known { has_cut or has_grade(head) } else { has_cut and has_grade(head) }
+}
+
+// A date such as 7/1/2027 isn't a grade, and nor is a U that has no count.
+fn has_grade(head: [Text]) -> Bool {
+  if not head.any(word => is_number(word)) { return false }
+  var line = Words(head)
+  while not line.is_at_end() {
+    if not begins_grade(line) {
+      line.skip()
+    } else if line.peek(3) == line.peek(1) and is_number(line.peek(4)) {
+      line.skip(5)
+    } else {
+      return true
+    }
+  }
+
+  false
+}
+
+// An offer can only use these through an alias, but a buyer who writes one still means it.
+const spelled_out = Set.of(
+  split(
+    "pound pounds kilo kilos kilogram kilograms kilogramme kilogrammes gram grams gramme grammes"
+      + " ounce ounces catty catties percent pct glazing deglazed nett dollars euros"
+  )
+)
+
+// Without one of these words an offer could still be read, but with the wrong size or price.
+fn changes_figures(farm: Farm, word: Str) -> Bool {
+  word is "%" | "glaze" | "glazed" | "net" | "weight" | "count" | "per"
+    or weight_unit(word) is not none
+    or farm.vocabulary.meaning(word) is some(:currency(_))
+    or is_sign(word, :currency_symbol)
+    or spelled_out.has(word)
+}
+
+// A slash may bring in any count unit, as in /catty, unless it's one of those in A/S or 7/1/2027.
+fn has_unit_slash(head: [Text]) -> Bool {
+  for index, word in head {
+    if word != "/" { continue }
+    (some(left), some(right)) = (head.get(index - 1), head.get(index + 1)) else return true
+    is_in_name = (is_initial(left) and is_initial(right)) or (is_number(left) and is_number(right))
+    if not is_in_name { return true }
+  }
+
+  false
+}
+
+fn is_initial(word: Str) -> Bool { word.char_list() is [letter] and unicode.is_letter(letter) }
