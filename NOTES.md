@@ -16,6 +16,12 @@
    farm file defines it: `Acme libras: HOSO 21/25` is counted per kilogram, and in `Acme GBP:` the
    currency is lost. Passing over only listed names would end that, but each new buyer's offers would
    be flagged until the buyer was listed.
+6. **Does anyone write thousands with a point?** We assume not, so `VND 150.000/kg` is a price of 150
+   and `6x1.800g` has blocks of 1.8 g. Flagging such numbers would also flag `6x1.800kg`.
+7. **Are the lines of a sample ever numbered?** Every number is an animal, so `1. 24.6` is two, of 1 g
+   and 24.6 g. The alternative is to refuse a weight that ends with a point.
+8. **Can a buyer's name begin with `#`?** `#1 Seafoods: HLSO 21/25 $9/kg` is skipped as a comment,
+   with no flag. If a comment needed a space after its `#`, `#HLSO 21/25` would be flagged instead.
 
 ## Rules that must always hold
 1. Glaze never counts as shrimp weight.

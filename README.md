@@ -12,7 +12,8 @@ as a live weight per animal and a price per live kilogram, and shows which grade
     echo 'HLSO 21/25 6x1.8kg 10% glaze' | shrimp decode
 
 It exits with 1 if an offer was flagged (as one in the example is), with 2 for a bad command line or
-file, and with 3 if the output couldn't be written.
+file, and with 3 if the output couldn't be written. A closed pipe, as after `| head`, ends it quietly
+with 141.
 
 ## The files
 In all three, blank lines and lines that begin with `#` are skipped. A line ends with LF, CR, CR LF
@@ -69,5 +70,6 @@ results are put into words.
 wording the results. Each built-in spelling of a unit, a lot and the glaze has a test. What all four
 commands print, apart from spacing, is compared with a plain model (src/market.tests) on random
 offers, grades and samples. That model has no aliases, terms or unreadable lines, which are tested by
-example. It isn't proved that the program never crashes, but that's tested on jumbled lines and the
-largest numbers.
+example. Random files and offers also test that no line is lost to the way that it ends, no part of an
+offer to a colon, and no minus sign to being taken for a dash. It isn't proved that the program never
+crashes, but that's tested on jumbled lines and the largest numbers.
