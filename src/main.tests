@@ -8,6 +8,20 @@ fn with_tool(scene: fn()) {
   scenarios.run(main, autostart: false, files: [("farm.txt", farm_text())], scene)
 }
 
+fn with_small_farm(buyer_names: [Str], scene: fn()) {
+  var file = """
+    currency USD
+    currency VND = 0.00004
+    cut HOSO = 100% per kg: head on, shell on
+    cut HLSO = 65% per lb: headless, shell on
+    grades HLSO = 16/20 21/25 26/30
+    alias $ = USD
+
+    """
+  for name in buyer_names { file += "buyer {name}\n" }
+  scenarios.run(main, autostart: false, files: [("farm.txt", file)], scene)
+}
+
 fn refused(message: Str) -> CommandResult {
   CommandResult { exit_code: 2, stderr: "shrimp: {message}\n" }
 }
@@ -198,6 +212,63 @@ test "a comment in a file with CR line ends doesn't hide the lines after it" wit
       .ends_with(" 2  HLSO 21/25 $9/kg\n")
     expect run_command("fit", input: "20 21\r\n# second cast\r22 23\r").stdout
       .contains("4     100.0%  20.000 to 23.000 g  (whole sample)\n")
+  })
+}
+
+test "once buyers are listed, a unit or a currency isn't lost as part of a name" with scenarios {
+  input = """
+    Acme libras: HOSO 21/25 $9/kg
+    Acme GBP: HLSO 21/25 @9/kg
+    Acme: HLSO 21/25 $9/kg
+    HLSO 21/25 glaze: 10% $9/kg
+    Acme: HLSO 21/25 jumbo $9/kg
+    21/25: HLSO 26/30 $9/kg
+    """
+  stdout = """
+    Rank  USD/live kg  Live weight         Line  Offer
+       1       6.5000  27.914 to 33.231 g     4  HLSO 21/25 glaze: 10% $9/kg
+       2       5.8500  27.914 to 33.231 g     3  Acme: HLSO 21/25 $9/kg
+
+    FLAGGED, and left out of the ranking:
+      Line 1: Acme libras: HOSO 21/25 $9/kg
+        "Acme libras" isn't a listed buyer
+      Line 2: Acme GBP: HLSO 21/25 @9/kg
+        "Acme GBP" isn't a listed buyer
+      Line 5: Acme: HLSO 21/25 jumbo $9/kg
+        can't tell what "jumbo" means here
+      Line 6: 21/25: HLSO 26/30 $9/kg
+        the grade is given twice
+
+    """
+  with_small_farm(["Acme"], () => {
+    expect run_command("rank", input: input) == CommandResult { exit_code: 1, stdout }
+  })
+}
+
+test "a listed name is passed over, whatever its words, case and spacing" with scenarios {
+  input = """
+    FISH  net ltd : HLSO 26/30 $8/kg
+    Acme (UK): HLSO 21/25 $9/kg
+    Per Hansen: HOSO 30/40 $6/kg
+    Hoso: HLSO 16/20 $11/kg
+    """
+  stdout = """
+    Rank  USD/live kg  Live weight         Line  Offer
+       1       7.1500  34.892 to 43.615 g     4  Hoso: HLSO 16/20 $11/kg
+       2       6.0000  25.000 to 33.334 g     3  Per Hansen: HOSO 30/40 $6/kg
+       3       5.8500  27.914 to 33.231 g     2  Acme (UK): HLSO 21/25 $9/kg
+       4       5.2000  23.262 to 26.840 g     1  FISH net ltd : HLSO 26/30 $8/kg
+
+    """
+  with_small_farm(["Fish Net Ltd", "Acme (UK)", "Per Hansen", "HOSO"], () => {
+    expect run_command("rank", input: input) == CommandResult { stdout }
+  })
+}
+
+test "a buyer whose offers would be comments can't be listed" with scenarios {
+  with_small_farm(["#1 Seafoods"], () => {
+    expect run_command("rank", input: "HLSO 21/25 $9/kg")
+      == refused("farm.txt, line 7: a buyer's name can't begin with #")
   })
 }
 
