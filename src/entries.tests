@@ -132,3 +132,68 @@ test "a doubtful name is passed over once the farm file has it as a term" {
   expect not is_passed_over(example_farm(), name)
   expect is_passed_over(listed, name) and not is_passed_over(listed, "{name} (pounds)")
 }
+
+fn farm_listing(names: [Text]) -> Farm {
+  Farm.parse(farm_text() + names.map(name => "buyer {name}\n").join(""))
+}
+
+// Most of these mean something in an offer or in the farm file.
+const name_words = "Acme Peña Straße Γαρίδες 水産 libras GBP £ $ EUR HOSO PD tail on IQF NW kg per"
+  + " net 10% glaze 21/25 6x2kg @9/kg - (UK) A/S Co. Co . No#1 buyer"
+
+fn random_name(edit rng: random.Rng) -> Text {
+  choices = name_words.words().list()
+  List.filled_by(rng.between(1, 3), _ => choices[rng.below(choices.size)]).join(" ")
+}
+
+// The same name in any case, with any spaces between its words and around them.
+fn retyped(edit rng: random.Rng, name: Str) -> Text {
+  var typed = ""
+  for word in name.words() {
+    typed += rng.choice([" ", "  ", "\t", "\u{a0}"]) else never
+    typed += if rng.chance(0.5) { unicode.upper(word) } else { unicode.lower(word) }
+  }
+
+  typed + " ".repeat(rng.below(2))
+}
+
+test "a listed name never changes what its offer means, or gets it flagged" (seed: u64) {
+  var rng = random.new(seed)
+  names = Set.of(List.filled_by(8, _ => random_name(edit rng))).keys()
+  listing = farm_listing(names.map(name => retyped(edit rng, name)))
+  for name in names {
+    line = random_parts(edit rng).join(" ")
+    expect reading_of(line) is :offer(_)
+    expect read_entries(listing, "{retyped(edit rng, name)}: {line}")[0].reading == reading_of(line)
+  }
+}
+
+test "once buyers are listed, every other line is read whole" (seed: u64) {
+  var rng = random.new(seed)
+  name = random_name(edit rng)
+  (example, listing) = (example_farm(), farm_listing(["{name} Ltd"]))
+  other = random_name(edit rng)
+  for head in ["", name, other, "{name} Ltd {other}", "{other} {name} Ltd", "{name}Ltd"] {
+    line = "{head}: {random_parts(edit rng).join(" ")}"
+    match read_entries(listing, line)[0].reading {
+      :offer(found) => expect shorthand.read_offer(example, line) == found
+      :unreadable(_) => expect shorthand.read_offer(example, line) fails _
+    }
+  }
+}
+
+test "a flag blames the name only if it has an unknown word, and the line can't be read" {
+  (line, reason) = each(
+    ("Acme\t Ltd. : HLSO 21/25", "\"Acme Ltd.\" isn't a listed buyer"),
+    ("PD Seafoods: HLSO 21/25 glaze: 10%", "\"PD Seafoods\" isn't a listed buyer"),
+    ("HLSO 21/25 jumbo glaze: 10%", "\"HLSO 21/25 jumbo glaze\" isn't a listed buyer"),
+    ("head on, IQF: HLSO 21/25", "the cut is given twice"),
+    ("Acme Ltd HLSO 21/25", "can't tell what \"acme\" means here"),
+    ("Acme Ltd: Acme Ltd: HLSO 21/25", "can't tell what \"acme\" means here"),
+    (": HLSO", "no grade is given"),
+  )
+  listing = farm_listing(["Acme Ltd"])
+  expect read_entries(listing, line)[0].reading == :unreadable(reason)
+  expect read_entries(listing, "21/25 per catty: HLSO")[0].reading
+    is :offer(Offer { count_unit: none, .. })
+}

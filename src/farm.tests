@@ -82,3 +82,20 @@ test "a cut has one line of grades, and a rate is a plain number" {
   expect refusal("currency EUR = {each("1,08", "", "1.000000001")}").starts_with("a rate must be")
   expect Farm.parse("currency USD").ladder(none) fails Unreadable { .. }
 }
+
+test "a buyer's name has to be one that can begin an offer, and is listed once" {
+  expect refusal("buyer") == "the name is missing"
+  expect refusal("buyer #1 Seafoods") == "a buyer's name can't begin with #"
+  expect refusal("buyer {each("Acme:", "A:B", "Acme = a buyer", "Acme=", "=")}")
+    == "a buyer's name can't have : or ="
+  expect Farm.parse("currency USD\nbuyer Peña Ltd\nbuyer  PEN\u{303}A\u{a0} ltd") fails BadLine {
+    number: 3,
+    ..,
+  }
+}
+
+test "listing a buyer defines no word, and clashes with none" {
+  name = each("HLSO", "kg", "USD", "head on", "21", "Acme #2")
+  text = each("buyer {name}\n{farm_text()}", "{farm_text()}buyer {name}")
+  expect Farm.parse(text).vocabulary == example_farm().vocabulary
+}

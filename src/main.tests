@@ -2,7 +2,7 @@
 import random
 import server/scenarios { CommandResult, run_command, start_command, write_file }
 import ./helpers { farm_text }
-import ./market { Printed, farm_file, random_harvest, random_market }
+import ./market { Printed, random_farm_file, random_harvest, random_market }
 
 fn with_tool(scene: fn()) {
   scenarios.run(main, autostart: false, files: [("farm.txt", farm_text())], scene)
@@ -292,7 +292,7 @@ test "decode and rank print what a plain model does" (seed: u64) with scenarios 
   var rng = random.new(seed)
   offers = random_market(edit rng)
   with_tool(() => {
-    write_file("farm.txt", farm_file())
+    write_file("farm.txt", random_farm_file(edit rng))
     expect printed("decode", offers.offers_file) == offers.decode()
     expect printed("rank", offers.offers_file) == offers.rank()
   })
@@ -303,7 +303,7 @@ test "buyers prints what a plain model does" (seed: u64) with scenarios {
   offers = random_market(edit rng)
   trial = offers.buyers(edit rng)
   with_tool(() => {
-    write_file("farm.txt", farm_file())
+    write_file("farm.txt", random_farm_file(edit rng))
     write_file("offers", offers.offers_file)
     expect printed("buyers offers", trial.sample) == trial.printed
   })

@@ -31,13 +31,21 @@ data Posting { line: Int, text: Text, goods: Goods, quote: Quote? }
 
 pub type Market { postings: List<Posting>, pub readonly offers_file: Text }
 
-pub fn farm_file() -> Text {
+fn farm_file() -> Text {
   cuts = Product.all.map(product => {
     unit: Text = if product.usual_unit is some(usual) { " per {usual.name}" } else { "" }
     "cut {product.code} = {decimal(product.share, 1)}%{unit}: {product.name}\n"
   })
 
   "currency USD\ncurrency EUR = 1.0825\n" + cuts.join("")
+}
+
+const buyer_names = ["Acme", "Nord A/S"]
+
+// Listing the market's buyers, as half of these files do, changes nothing that's printed.
+pub fn random_farm_file(edit rng: Rng) -> Text {
+  if rng.chance(0.5) { return farm_file() }
+  farm_file() + buyer_names.map(name => "buyer {name}\n").join("")
 }
 
 // Writes `units` with so many decimal places.
@@ -151,8 +159,8 @@ pub fn random_parts(edit rng: Rng) -> List<Text> {
 
 fn offer_text(edit rng: Rng, goods: Goods, quote: Quote?) -> Text {
   parts = offer_parts(edit rng, goods, quote)
-  text = pick(edit rng, ["", "Acme: ", "Nord A/S: "])
-    + parts.join(pick(edit rng, [" ", ", ", "; ", " - "]))
+  name: Text = if rng.chance(0.3) { "" } else { "{pick(edit rng, buyer_names)}: " }
+  text = name + parts.join(pick(edit rng, [" ", ", ", "; ", " - "]))
   if rng.chance(0.3) { text.upper_ascii() } else { text }
 }
 
@@ -378,7 +386,7 @@ pub fn random_harvest(edit rng: Rng) -> Harvest {
   product = pick(edit rng, products)
   carton = random_carton(edit rng)
 
-  var file = farm_file(), grades = List<Goods>()
+  var file = random_farm_file(edit rng), grades = List<Goods>()
   for listed in products {
     ladder = List.filled_by(rng.between(1, 10), _ => random_counts(edit rng))
     file += "grades {listed.code} = {ladder.map(counts => counts.spelled(edit rng)).join(" ")}\n"
