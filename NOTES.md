@@ -1,27 +1,7 @@
 # Notes
 
 ## Open questions for the owner
-1. **When is a count unit unknown?** The spec reads `HLSO 21/25` as per pound, though the line names
-   no unit. So the farm file may give each cut a usual unit. The unit is unknown if neither the line
-   nor the cut has one, or if the line names one that isn't the pound or the kilogram.
-2. **Are pieces counted with the ice on?** We assume not: `21/25` is per pound of deglazed shrimp,
-   unless the line says `frozen count`.
-3. **Do pack weights and prices include the ice?** We assume so, since the spec calls the blocks
-   "partly ice", unless the line says `net weight`. `10% glaze` is a tenth of the glazed weight.
-4. **Where does an animal between two grades go?** Its count is rounded up. One that makes exactly
-   25 to the pound is a 21/25, and one that makes 25.01 is a 26/30.
-5. **Should the farm file list the buyers?** A name is free text, so it can't always be told from a
-   unit. We flag the doubtful ones, such as `Oz Seafoods:` and `Acme (UK):`, unless the farm file has
-   them as terms. But a bare word that the program doesn't know still passes for a name, unless the
-   farm file defines it: `Acme libras: HOSO 21/25` is counted per kilogram, and in `Acme GBP:` the
-   currency is lost. Passing over only listed names would end that, but each new buyer's offers would
-   be flagged until the buyer was listed.
-6. **Does anyone write thousands with a point?** We assume not, so `VND 150.000/kg` is a price of 150
-   and `6x1.800g` has blocks of 1.8 g. Flagging such numbers would also flag `6x1.800kg`.
-7. **Are the lines of a sample ever numbered?** Every number is an animal, so `1. 24.6` is two, of 1 g
-   and 24.6 g. The alternative is to refuse a weight that ends with a point.
-8. **Can a buyer's name begin with `#`?** `#1 Seafoods: HLSO 21/25 $9/kg` is skipped as a comment,
-   with no flag. If a comment needed a space after its `#`, `#HLSO 21/25` would be flagged instead.
+None.
 
 ## Rules that must always hold
 1. Glaze never counts as shrimp weight.
@@ -30,9 +10,18 @@
    light for.
 4. An offer whose count unit is unknown is flagged and left out of the ranking.
 5. No offer is ranked above one that pays more per live kilogram, and none silently disappears.
-6. An offer line that the program writes means the same when it's read back.
+6. An offer line that the program writes means the same when it's read back, with or without a list of
+   buyers.
+7. Once the farm lists its buyers, no text of an offer is passed over as a name unless it's a listed
+   name.
+8. A listed name never changes what its offer means, or gets it flagged.
 
 ## Other rules that a user would notice
+- A count unit is unknown if neither the line nor the cut has one, or if the line names one that isn't
+  the pound or the kilogram.
+- `10% glaze` is a tenth of the glazed weight.
+- An animal's count is rounded up. One that makes exactly 25 to the pound is a 21/25, and one that
+  makes 25.01 is a 26/30.
 - Where the farm's grades overlap, as 30/40 and 40/50 do, an animal goes to the one for larger shrimp,
   whatever their order in the file. `U/15` includes exactly 15.
 - An offer's live weights are those at the two ends of its grade, rounded up to a milligram. Since
@@ -47,7 +36,12 @@
 - A line with no glaze has none. One that says `frozen count` or `gross weight` must state its glaze.
 - An unknown word, or a part that's given twice, flags the whole offer. One bad line in the farm file
   or a sample stops the command.
-- Text before a colon is read as part of the offer, which may get it flagged, if it has:
+- A listed name is a name even if it's also a word of the farm's: after `buyer HOSO`, the line
+  `HOSO: 21/25` has no cut. An accent counts in a name, but not whether it's typed as its own character.
+- If the farm lists buyers, a line that has no listed name and can't be read is flagged with
+  `"…" isn't a listed buyer` when the text before its first colon has an unknown word.
+- If it lists none, text before a colon is read as part of the offer, which may get it flagged, if it
+  has:
   - a word that could change the figures: `%`, `percent`, `pct`, `glaze`, `glazed`, `glazing`,
     `deglazed`, `net`, `nett`, `weight`, `count`, `per`, a weight unit (`lb` or `pounds`), a currency
     of the farm's, any currency sign, `dollars` or `euros`. Forms such as `㎏` and `％` count too.

@@ -19,15 +19,14 @@ with 141.
 In all three, blank lines and lines that begin with `#` are skipped. A line ends with LF, CR, CR LF
 or any other of Unicode's line ends.
 
-**The farm file** has the cuts and their yields, the grades, currencies and abbreviations. It's
+**The farm file** has the cuts and their yields, the grades, currencies, abbreviations and buyers. It's
 `farm.txt` in the working folder, or `--farm FILE`. Start from [examples/farm.txt](examples/farm.txt),
 which explains each kind of line, and put in your own yields.
 
 **A sample** is the live weights of single animals in grams, any number to a line.
 
 **Offers** are one to a line, after an optional `Buyer:`. The cut and the grade are required, and
-ranking needs a price. The parts may come in any order, and in upper or lower case. If a buyer's name
-is taken for part of the offer and flagged, add it to the farm file as `term Oz Seafoods = a buyer`.
+ranking needs a price. The parts may come in any order, and in upper or lower case.
 
 | Part | Written as |
 |-|-|
@@ -39,6 +38,17 @@ is taken for part of the offer and flagged, add it to the farm file as `term Oz 
 | Whether the pack and price include the ice | `gross weight` (assumed) or `net weight` |
 | Whether pieces are counted with their ice | `real count` (without, and assumed) or `frozen count` |
 | Price | `USD 9/kg`, `78 EUR per carton`, or `@ 9/kg` in the farm's currency. Per kg, g, lb, oz, block, bag or carton |
+
+**List your buyers** in the farm file, one to a line, as `buyer Fish Net Ltd`. The text before an
+offer's first colon is then a name just when all of it is a listed name, apart from case and extra
+spaces. Any other line is read whole, so a new buyer's offers are flagged until you list the buyer.
+A name can't have `:` or `=`, or be listed twice.
+
+- If you list none, the program has to guess. It flags some real names, such as `Oz Seafoods:`, and
+  takes a word that it doesn't know for part of a name. So `Acme libras:` and `Acme GBP:` lose their
+  unit or currency, with no flag.
+- A buyer's name can't begin with `#`. `#1 Seafoods: HLSO 21/25` is a comment, and is skipped with no
+  flag.
 
 ## What's proved
 The proofs begin once the files have been read into offers, grades and weights, and end before the
@@ -58,8 +68,7 @@ results are put into words.
 - **No animal goes to a grade that it's too light for,** and none falls between neighbors such as
   21/25 and 26/30, or makes both.
 - **An offer whose count unit is unknown is flagged and isn't ranked.** Telling from the line that
-  the unit is unknown is only tested, and so is telling a unit from a buyer's name (see the open
-  questions in NOTES.md).
+  the unit is unknown is only tested, and so is telling a unit from a buyer's name.
 - **The ranking never puts a lower live price above a higher one,** and equal prices keep the order
   of their lines. Each offer is either ranked or flagged, and one that has a count unit and a workable
   price is always ranked. Telling an offer from a blank line or a comment is only tested.

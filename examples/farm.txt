@@ -36,3 +36,7 @@ alias FC = frozen count
 alias RC = real count
 alias MC = carton
 alias kilo = kg
+
+# The farm's buyers. Once any is listed, only a listed name is passed over before an offer's colon.
+# buyer Harbor Foods
+# buyer Marisco Sur

@@ -1,16 +1,29 @@
-// Tells a buyer's name from the start of an offer. A name is free text, so this can't be exact. In
-// doubt the text is kept, since a flag gets noticed and a dropped unit doesn't.
+// Tells a buyer's name from the start of an offer. Unless the farm lists its buyers, this can't be
+// exact. In doubt the text is kept, since a flag gets noticed and a dropped unit doesn't.
 import unicode
 import ./farm { Farm }
 import ./shorthand { begins_grade, weight_unit }
 import ./words { Words, is_number, split }
 
-// What comes before a colon is the buyer's name, unless it reads as part of the offer.
 pub fn without_buyer(farm: Farm, text: Str) -> Text {
   (name, some(rest)) = text.cut(':') else return text
+  is_name = if farm.buyers.is_empty() { passes_for_name(farm, name) } else { farm.buyers.has(name) }
+  if is_name { rest } else { text }
+}
+
+// The text before the first colon, if it may be a buyer that's missing from the farm's list.
+pub fn unlisted_buyer(farm: Farm, text: Str) -> Str? {
+  (name, some(_)) = text.cut(':') else return none
+  if farm.buyers.is_empty() or farm.buyers.has(name) { return none }
+  if farm.vocabulary.words_of(name).all(word => farm.vocabulary.knows(word)) { return none }
+  unicode.trim(name)
+}
+
+// With no list, what comes before a colon is a name unless it reads as part of the offer.
+fn passes_for_name(farm: Farm, name: Str) -> Bool {
   head = farm.vocabulary.words_of(name).flat_map(word => plainly(farm, word))
   has_figures = head.any(word => changes_figures(farm, word)) or has_unit_slash(head)
-  if names_goods(farm, head) or has_figures or ends_with_remark(head) { text } else { rest }
+  not (names_goods(farm, head) or has_figures or ends_with_remark(head))
 }
 
 // Spells out the likes of ㎏ and ％. It leaves the farm's own names, and signs such as ₨.

@@ -1,5 +1,5 @@
 // A file of offers, one to a line. A line that can't be read doesn't stop the others.
-import ./buyer { without_buyer }
+import ./buyer { unlisted_buyer, without_buyer }
 import ./farm { Farm }
 import ./offer { Offer }
 import ./shorthand
@@ -26,11 +26,15 @@ pub fn read_entries(farm: Farm, text: Str) -> List<Entry> {
 fn read_entry(farm: Farm, line: Line) -> Entry {
   claim result.line == line.number
 
+  text = line.text.words().list().join(" ")
   reading = Reading.offer(shorthand.read_offer(farm, without_buyer(farm, line.text))) catch e {
-    Reading.unreadable(e.reason)
+    match unlisted_buyer(farm, text) {
+      some(name) => Reading.unreadable("\"{name}\" isn't a listed buyer")
+      none => Reading.unreadable(e.reason)
+    }
   }
 
-  Entry { line: line.number, text: line.text.words().list().join(" "), reading }
+  Entry { line: line.number, text, reading }
 }
 
 pub fn Entry.is_fully_decoded(self) -> Bool {

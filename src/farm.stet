@@ -1,4 +1,4 @@
-// The farm's abbreviations and yield table. Each line of its file is `KIND NAME = VALUE`.
+// The farm's abbreviations, yield table and buyers. Each line of its file is `KIND NAME = VALUE`.
 import unicode
 import ./measures { CountUnit, Factor, Rate, Yield }
 import ./offer { Currency, Cut, Term }
@@ -42,7 +42,30 @@ pub proof fn file_order_is_ignored(cut: Cut, unit: CountUnit, grades: [Grade], s
   claim Ladder(cut, unit, grades).grades == Ladder(cut, unit, shuffled).grades
 }
 
-pub data Farm { vocabulary: Vocabulary, currency: Currency, ladders: List<Ladder> }
+// The buyers that the farm lists. Their names aren't words of its vocabulary.
+pub type Buyers { keys: Set<Text> = Set() }
+
+pub fn Buyers.is_empty(self) -> Bool { @keys.is_empty() }
+
+pub fn Buyers.has(self, name: Str) -> Bool { @keys.has(buyer_key(name)) }
+
+// Case and extra spaces make no difference to a name.
+fn buyer_key(name: Str) -> Text { unicode.name_key(unicode.words(name).join(" ")) }
+
+fn Buyers.add(edit self, name: Str) {
+  if name.is_empty() { fail Unreadable { reason: "the name is missing" } }
+  if name.starts_with("#") {
+    fail Unreadable { reason: "a buyer's name can't begin with #" }
+  }
+
+  if name.has(':') or name.has('=') {
+    fail Unreadable { reason: "a buyer's name can't have : or =" }
+  }
+
+  if not @keys.add(buyer_key(name)) { fail Unreadable { reason: "\"{name}\" is listed twice" } }
+}
+
+pub data Farm { vocabulary: Vocabulary, currency: Currency, ladders: List<Ladder>, buyers: Buyers }
 
 // The ladder of the cut that's named, or else the first in the file.
 pub fn Farm.ladder(self, cut_name: Str?) -> Ladder {
@@ -151,6 +174,7 @@ type Draft {
   vocabulary: Vocabulary = Vocabulary {},
   currency: Currency? = none,
   ladders: List<Ladder> = [],
+  buyers: Buyers = Buyers {},
 }
 
 // The currency that has no rate is the farm's own.
@@ -195,8 +219,9 @@ fn Draft.add_line(edit self, line: Str) {
     "grades" => @add_ladder(name, value else "")
     "term" => @vocabulary.define(name, :term(Term { code: name, meaning: read_meaning(value) }))
     "alias" => @vocabulary.define(name, :alias(@vocabulary.read_alias(value else "")))
+    "buyer" => @buyers.add(unicode.trim(line.trim_prefix(kind)))
     else => fail Unreadable {
-      reason: "a line must begin with currency, cut, grades, term or alias",
+      reason: "a line must begin with currency, cut, grades, term, alias or buyer",
     }
   }
 }
@@ -209,5 +234,5 @@ pub fn Farm.parse(text: Str) -> Farm {
 
   currency = draft.currency
     else fail Unreadable { reason: "it needs the farm's own currency, as in \"currency USD\"" }
-  Farm { vocabulary: draft.vocabulary, currency, ladders: draft.ladders }
+  Farm { vocabulary: draft.vocabulary, currency, ladders: draft.ladders, buyers: draft.buyers }
 }
