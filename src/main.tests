@@ -272,6 +272,36 @@ test "a buyer whose offers would be comments can't be listed" with scenarios {
   })
 }
 
+test "a thousands point isn't read as a decimal point" with scenarios {
+  input = """
+    HOSO 30/40 VND 150.000/kg
+    HOSO 30/40 VND 150000/kg
+    HLSO 21/25 6x1.800g $90/carton
+    HLSO 21/25 6x1.800kg $90/carton
+    Gulf Trading: HLSO 21/25 $4.125/lb
+    HLSO 21/25 $9.0000/kg
+    """
+  stdout = """
+    Rank  USD/live kg  Live weight         Line  Offer
+       1       6.0000  25.000 to 33.334 g     2  HOSO 30/40 VND 150000/kg
+       2       5.9111  27.914 to 33.231 g     5  Gulf Trading: HLSO 21/25 $4.125/lb
+       3       5.8500  27.914 to 33.231 g     6  HLSO 21/25 $9.0000/kg
+       4       5.4167  27.914 to 33.231 g     4  HLSO 21/25 6x1.800kg $90/carton
+
+    FLAGGED, and left out of the ranking:
+      Line 1: HOSO 30/40 VND 150.000/kg
+        the point in "150.000" may mark thousands
+      Line 3: HLSO 21/25 6x1.800g $90/carton
+        the point in "1.800" may mark thousands
+
+    """
+  with_small_farm([], () => {
+    expect run_command("rank", input: input) == CommandResult { exit_code: 1, stdout }
+    expect run_command("fit --packing 6x1.800g", input: "28.5")
+      == refused("--packing: the point in \"1.800\" may mark thousands")
+  })
+}
+
 test "a reader that goes away ends the tool with 141" with scenarios {
   with_tool(() => {
     write_file("offers", "HLSO 21/25")
