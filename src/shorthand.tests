@@ -160,3 +160,40 @@ test "a dash only separates parts, unless it's the sign of the price" (seed: u64
 test "the dash of a grade isn't the sign of the price after it" {
   expect decoded("HLSO 21 -25 {each("USD 9", "$9")}/kg") == decoded("HLSO 21/25 $9/kg")
 }
+
+type BeforePoint = Int where 1 <= it <= 999_999_999
+type TwoDigits = Int where 0 <= it <= 99
+
+test "just the prices and packs in grams with three decimals that end in 0 are flagged" (
+  before_point: BeforePoint,
+  digits: TwoDigits,
+) {
+  for ending in ["", "0", "1", "5", "9", "00", "50"] {
+    number = "{before_point}.{digits.zero_pad(2)}{ending}"
+    reason = "the point in \"{number}\" may mark thousands"
+    for price in ["${number}/kg", "{number} EUR per lb", "@{number}/carton", "{number}€/g"] {
+      line = "HLSO 21/25 6x2kg {price}"
+      if ending == "0" {
+        expect refusal(line) == reason
+      } else {
+        expect decoded(line).price?.amount == Money.read(number)
+      }
+    }
+
+    for unit in ["g", " G", "kg", "kgs", "kilo", "oz", "lb", "lbs"] {
+      line = "HLSO 21/25 6x{number}{unit}"
+      if ending == "0" and unit is "g" | " G" {
+        expect refusal(line) == reason
+      } else {
+        expect decoded(line).packing.pack?.quantity == Thousandths.read(number)
+      }
+    }
+  }
+}
+
+test "an alias doesn't hide a point that may mark thousands" {
+  aliasing = Farm.parse(farm_text() + "alias gr = g\nalias usual = 6x1.800g")
+  expect read_packing(aliasing, each("6x1.800gr", "usual")) fails Unreadable {
+    reason: "the point in \"1.800\" may mark thousands",
+  }
+}
