@@ -51,7 +51,7 @@ None.
     a date.
 - A dash separates parts, as in `HLSO - $9/kg` and `HLSO-$9/kg`. But one that touches only the price,
   as in `HLSO -$9/kg`, is a minus sign, and flags the offer.
-- A point is always a decimal point, and a number with a comma in it is refused. Numbers are below a
-  billion, with up to 2 decimals in a percentage, 3 in a weight, 4 in a price and 8 in a rate.
+- A number with a comma in it is refused. Numbers are below a billion, with up to 2 decimals in a
+  percentage, 3 in a weight, 4 in a price and 8 in a rate.
 - The farm file can't redefine a built-in word, and an alias can only use names defined above it. The
   longest name that matches wins.

@@ -39,6 +39,11 @@ ranking needs a price. The parts may come in any order, and in upper or lower ca
 | Whether pieces are counted with their ice | `real count` (without, and assumed) or `frozen count` |
 | Price | `USD 9/kg`, `78 EUR per carton`, or `@ 9/kg` in the farm's currency. Per kg, g, lb, oz, block, bag or carton |
 
+**A point may mark thousands,** so an offer is flagged if its price, or a pack weight in grams, has
+exactly three decimals and the last is 0, as in `VND 150.000/kg` or `6x1.800g`. `--packing` refuses
+such a pack. Any other point is a decimal point, as in `$4.125/lb` and `6x1.800kg`, even where the
+buyer meant thousands, as in `6x1.814g`.
+
 **List your buyers** in the farm file, one to a line, as `buyer Fish Net Ltd`. The text before an
 offer's first colon is then a name just when all of it is a listed name, apart from case and extra
 spaces. Any other line is read whole, so a new buyer's offers are flagged until you list the buyer.

@@ -182,12 +182,22 @@ fn read_count_unit(edit line: Words) -> StatedUnit {
   }
 }
 
+// A buyer who writes 150.000 may mean 150000.
+fn refuse_thousands_point(number: Str) {
+  (_, some(decimals)) = number.cut('.') else return
+  if decimals.size == 3 and decimals.ends_with("0") {
+    fail Unreadable { reason: "the point in \"{number}\" may mark thousands" }
+  }
+}
+
 // Reads `6x1.8kg`.
 fn read_pack(edit line: Words) -> Pack {
   blocks = line.read_count()
   line.skip()
+  written = copy line.peek()
   quantity = line.read_quantity()
   unit = weight_unit(line.peek()) else fail line.expected("the pack's kg, g, lb or oz")
+  if unit is :g { refuse_thousands_point(written) }
   line.skip()
   Pack { blocks, quantity, unit }
 }
@@ -216,6 +226,7 @@ fn read_quote(farm: Farm, edit line: Words) -> Quote {
   wanted = "a price such as 9.50, above 0 and below a billion, with at most 4 decimals"
   money = Money.read(line.peek()) else fail line.expected(wanted)
   amount = Amount.of(money) else fail line.expected(wanted)
+  refuse_thousands_point(line.peek())
   line.skip()
   currency = leading else read_currency(farm, edit line) else farm.currency
 
