@@ -302,6 +302,14 @@ test "a thousands point isn't read as a decimal point" with scenarios {
   })
 }
 
+test "a row number in a sample isn't taken for an animal" with scenarios {
+  with_small_farm([], () => {
+    write_file("offers", "HLSO 21/25 $9/kg")
+    expect run_command(each("fit", "buyers offers"), input: "24.6 28 g.\n30. 29\n")
+      == refused("standard input, line 2: a number that ends with a point may be a row number")
+  })
+}
+
 test "a reader that goes away ends the tool with 141" with scenarios {
   with_tool(() => {
     write_file("offers", "HLSO 21/25")
