@@ -1,4 +1,4 @@
-import ./measures { Count }
+import ./measures { Count, short_text }
 import ./sizing { Grade }
 
 test "weights may be in a row or a column" {
@@ -13,6 +13,37 @@ test "one bad weight refuses the sample" {
 
 test "a weight in another unit isn't taken for grams" {
   expect read_sample("30 {each("kg", "lb", "oz", "mg")}") fails BadLine { number: 1, .. }
+}
+
+table Ending | text: Str {
+  space      | " "
+  comma      | ", "
+  semicolon  | ";"
+  unit       | "g "
+  unit_point | " g. "
+  full_stop  | "g.\n"
+  line_end   | "\n"
+  comment    | "\n# Pond 4.\n"
+}
+
+fn sample_text(weights: [(Grams, Ending)]) -> Text {
+  weights.map(((weight, ending)) => short_text(weight) + ending.text).join("")
+}
+
+test "a point at the end of any number refuses the sample, and no other point does" (
+  weights: List<(Grams, Ending)>,
+) {
+  if weights.is_empty() { return }
+  expect read_sample(sample_text(weights)) == weights.map(((weight, _)) => weight)
+  for index, (weight, ending) in weights {
+    (head, tail) = (sample_text(weights[..index]), sample_text(weights[index + 1..]))
+    animals = read_sample("{head}{short_text(weight)}.{ending.text}{tail}") catch BadLine(bad) {
+      expect bad.number == head.count("\n") + 1
+      continue
+    }
+
+    panic("the sample was read as {animals}")
+  }
 }
 
 fn head_on(fewest: Count, most: Count) -> Sizing {
