@@ -23,7 +23,9 @@ or any other of Unicode's line ends.
 `farm.txt` in the working folder, or `--farm FILE`. Start from [examples/farm.txt](examples/farm.txt),
 which explains each kind of line, and put in your own yields.
 
-**A sample** is the live weights of single animals in grams, any number to a line.
+**A sample** is the live weights of single animals in grams, any number to a line. Don't number the
+rows: a bare row number, as in `30 29`, is taken for a weight. A number that ends with a point, as in
+`30. 29`, stops the command, though `28 g.` is a weight.
 
 **Offers** are one to a line, after an optional `Buyer:`. The cut and the grade are required, and
 ranking needs a price. The parts may come in any order, and in upper or lower case.

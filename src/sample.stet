@@ -1,12 +1,17 @@
 // A pond sample, and how its animals are shared out among grades.
 import ./measures { Grams }
 import ./sizing { Sizing }
-import ./words { BadLine, Unreadable, Words, content_lines, split }
+import ./words { BadLine, Unreadable, Words, content_lines, has_number_ending_in_point, split }
 
 // Reads the live weights of single animals, in grams, with any number of them on a line.
 pub fn read_sample(text: Str) -> List<Grams> {
   var animals = List<Grams>()
   for line in content_lines(text) {
+    if has_number_ending_in_point(line.text) {
+      reason = "a number that ends with a point may be a row number"
+      fail BadLine { number: line.number, reason }
+    }
+
     var weights = Words(split(line.text))
     while not weights.is_at_end() {
       animal = weights.read_quantity() catch e {

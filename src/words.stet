@@ -78,7 +78,18 @@ pub fn after_minus_signs(text: Str) -> List<Text> {
   pieces
 }
 
-pub fn is_number(word: Str) -> Bool { word.get(0) is some(first) and first.is_digit() }
+// Whether the text has the likes of "30.", whose point is dropped when the text is split.
+pub fn has_number_ending_in_point(text: Str) -> Bool {
+  for at, byte in text.bytes {
+    if byte == '.' and has_digit_at(text, at - 1) and not has_digit_at(text, at + 1) { return true }
+  }
+
+  false
+}
+
+fn has_digit_at(text: Str, at: Int) -> Bool { text.get(at) is some(byte) and byte.is_digit() }
+
+pub fn is_number(word: Str) -> Bool { has_digit_at(word, 0) }
 
 // The words of a line that haven't been read yet.
 pub type Words { items: List<Text>, at: Size = 0 }
