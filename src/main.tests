@@ -59,10 +59,30 @@ test "a price that's too large is said to be, and isn't ranked" with scenarios {
   input = "HLSO 21/25 1x0.001g 99% glaze $999999999/block"
   with_tool(() => {
     expect run_command("decode", input: input).stdout
-      .contains("per block\n  live price   the price is too large to work out\n")
+      .contains("per block\n  FLAGGED      the price is too large to work out\n")
     ranked = run_command("rank", input: input)
     expect ranked.exit_code == 1 and ranked.stdout.starts_with("There are no offers to rank.\n")
     expect ranked.stdout.ends_with("    the price is too large to work out\n")
+  })
+}
+
+test "decode flags a price that's too large, but not a missing one" with scenarios {
+  stdout = """
+    Line 1: HOSO 30/40 1x0.001g $999999999/block
+      cut          head on, shell on (100% of the live weight)
+      size         30 to 40 pieces per kilogram
+      packing      1 block of 0.001 g, with 0 kg of shrimp in all
+      glaze        none
+      price        USD 999999999 per block
+      FLAGGED      the price is too large to work out
+      live weight  25.000 to 33.334 g per animal
+
+    """
+  with_small_farm([], () => {
+    expect run_command("decode", input: "HOSO 30/40 1x0.001g $999999999/block")
+      == CommandResult { exit_code: 1, stdout }
+    unpriced = run_command("decode", input: "HOSO 30/40 1x0.001g")
+    expect unpriced.exit_code == 0 and not unpriced.stdout.contains("FLAGGED")
   })
 }
 
