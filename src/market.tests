@@ -170,6 +170,12 @@ pub fn random_market(edit rng: Rng) -> Market {
     if rng.chance(0.2) { lines.push(pick(edit rng, ["", "# HLSO 21/25 @99/kg"])) }
     var goods = random_goods(edit rng), quote = random_quote(edit rng)
 
+    // A vast price for a speck of shrimp may be too large to work out.
+    if rng.chance(0.05) {
+      goods.carton = Carton { ..goods.carton, tenths: 1, unit: :g, ice: 999 }
+      quote = Quote { cents: rng.between(1, 99_999_999_999), is_in_euros: false, by: :block }
+    }
+
     // The same goods and price in another size make a tie.
     if rng.chance(0.3) and rng.choice(postings) is some(earlier) {
       goods = Goods { ..earlier.goods, counts: goods.counts }
@@ -213,19 +219,25 @@ fn Carton.shrimp(self, by: PricedBy) -> i128 {
   i128(tenths_of_nanograms) * if @is_net { 1000 } else { 1000 - @ice }
 }
 
-// In ten-thousandths of a dollar.
-fn Posting.live_price(self) -> Int {
+// In ten-thousandths of a dollar, or none if that's too large.
+fn Posting.workable_price(self) -> Int? {
   quote = @quote else panic("only an offer with a price is priced")
   microdollars = i128(quote.cents) * if quote.is_in_euros { 10_825 } else { 10_000 }
   shrimp_per_live_kilogram = i128(@goods.product.share) * 10_000_000_000_000
   (top, bottom) = (microdollars * shrimp_per_live_kilogram, @goods.carton.shrimp(quote.by) * 100)
-  Int((2 * top + bottom) / (2 * bottom))
+  Int.of((2 * top + bottom) / (2 * bottom))
 }
 
+fn Posting.live_price(self) -> Int { @workable_price() else panic("the price isn't too large") }
+
+fn Posting.is_overpriced(self) -> Bool { @quote is not none and @workable_price() is none }
+
 const unknown_unit = "the count unit is unknown: ask whether it's per lb or per kg"
+const too_large = "the price is too large to work out"
 
 fn Posting.flag(self) -> Str? {
   if @goods.count_unit() is none { return unknown_unit }
+  if @is_overpriced() { return too_large }
   if @quote is none { "no price is given" } else { none }
 }
 
@@ -272,7 +284,10 @@ fn Posting.decoded(self) -> List<Text> {
     }
 
     lines.push("price {quote.currency()} {decimal(quote.cents, 2)} per {lot}")
-    lines.push("live price USD {fixed(@live_price(), 4)} per kg")
+    lines.push(match @workable_price() {
+      some(price) => "live price USD {fixed(price, 4)} per kg"
+      none => "FLAGGED {too_large}"
+    })
   }
 
   if @goods.count_unit() is none { return lines + ["FLAGGED {unknown_unit}"] }
@@ -280,7 +295,8 @@ fn Posting.decoded(self) -> List<Text> {
 }
 
 pub fn Market.decode(self) -> Printed {
-  has_flags = @postings.any(posting => posting.goods.count_unit() is none)
+  has_flags =
+    @postings.any(posting => posting.goods.count_unit() is none or posting.is_overpriced())
   Printed {
     exit_code: if has_flags { 1 } else { 0 },
     lines: @postings.flat_map(posting => posting.decoded()),

@@ -68,6 +68,10 @@ pub fn rank(entries: [Entry]) -> Ranking {
 
   claim every left in result.left_out { not is_complete(left.entry) }
 
+  // `decode` passes just the offers that are ranked, and those that lack only a price.
+  claim every bid in result.bids { bid.entry.is_fully_decoded() }
+  claim every left in result.left_out { left.entry.is_fully_decoded() == (left.flag is :no_price) }
+
   // Nothing is made up.
   claim every bid in result.bids { entries.has(bid.entry) }
   claim every left in result.left_out { entries.has(left.entry) }
