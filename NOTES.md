@@ -33,6 +33,7 @@ None.
   amount.
 - Offers whose live prices agree to four decimals keep the order of their lines. Nothing is deducted
   for processing or freight.
+- `decode` flags a price that's too large to work out, but not an offer that has no price.
 - A line with no glaze has none. One that says `frozen count` or `gross weight` must state its glaze.
 - An unknown word, or a part that's given twice, flags the whole offer. One bad line in the farm file
   or a sample stops the command.

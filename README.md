@@ -79,6 +79,8 @@ results are put into words.
 - **The ranking never puts a lower live price above a higher one,** and equal prices keep the order
   of their lines. Each offer is either ranked or flagged, and one that has a count unit and a workable
   price is always ranked. Telling an offer from a blank line or a comment is only tested.
+- **`decode` passes just the offers that `rank` ranks, and those that lack only a price.** Its
+  `FLAGGED` rows, and turning that verdict into an exit code, are only tested.
 
 **Checked on every run:** each offer line that's written reads back as the same offer.
 

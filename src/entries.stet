@@ -38,5 +38,7 @@ fn read_entry(farm: Farm, line: Line) -> Entry {
 }
 
 pub fn Entry.is_fully_decoded(self) -> Bool {
-  @reading is :offer(offer) and offer.count_unit is not none
+  :offer(offer) = @reading else return false
+  is_price_too_large = offer.price is some(price) and offer.per_live_kilogram(price) is none
+  offer.count_unit is not none and not is_price_too_large
 }

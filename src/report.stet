@@ -33,13 +33,10 @@ fn offer_rows(farm: Farm, offer: Offer) -> List<List<Text>> {
   rows.append(packing_rows(offer.packing))
   if offer.price is some(price) {
     rows.push(["  price", price_in_words(price)])
-    rows.push([
-      "  live price",
-      match offer.per_live_kilogram(price) {
-        some(live) => "{farm.currency.code} {live} per kg"
-        none => explained(:price_too_large)
-      },
-    ])
+    rows.push(match offer.per_live_kilogram(price) {
+      some(live) => ["  live price", "{farm.currency.code} {live} per kg"]
+      none => ["  FLAGGED", explained(:price_too_large)]
+    })
   }
 
   rows.push(match offer.sizing() {
