@@ -330,6 +330,21 @@ test "a row number in a sample isn't taken for an animal" with scenarios {
   })
 }
 
+test "a flag shows a left-to-right mark by its code" with scenarios {
+  stdout = """
+    There are no offers to rank.
+
+    FLAGGED, and left out of the ranking:
+      Line 1: HLSO 21/25 $9/kg
+        can't tell what "<U+200E>" means here
+
+    """
+  with_small_farm([], () => {
+    expect run_command("rank", input: "HLSO 21/25 \u{200e}$9/kg\n")
+      == CommandResult { exit_code: 1, stdout }
+  })
+}
+
 test "a reader that goes away ends the tool with 141" with scenarios {
   with_tool(() => {
     write_file("offers", "HLSO 21/25")
