@@ -37,6 +37,8 @@ None.
 - A line with no glaze has none. One that says `frozen count` or `gross weight` must state its glaze.
 - An unknown word, or a part that's given twice, flags the whole offer. One bad line in the farm file
   or a sample stops the command.
+- A flag's reason writes each invisible format character (Unicode's class Cf) by its code, as in
+  `<U+200E>`.
 - A listed name is a name even if it's also a word of the farm's: after `buyer HOSO`, the line
   `HOSO: 21/25` has no cut. An accent counts in a name, but not whether it's typed as its own character.
 - If the farm lists buyers, a line that has no listed name and can't be read is flagged with

@@ -19,7 +19,7 @@ pub fn decoded(farm: Farm, entries: [Entry]) -> Text {
 fn decoded_entry(farm: Farm, entry: Entry) -> Text {
   rows: List<List<Text>> = match entry.reading {
     :offer(offer) => offer_rows(farm, offer)
-    :unreadable(reason) => [["  FLAGGED", reason]]
+    :unreadable(reason) => [["  FLAGGED", explained(:unreadable(reason))]]
   }
 
   paragraph("Line {entry.line}: {entry.text}") + format_table(rows, [])
@@ -49,11 +49,25 @@ fn offer_rows(farm: Farm, offer: Offer) -> List<List<Text>> {
 
 fn explained(flag: Flag) -> Text {
   match flag {
-    :unreadable(reason) => reason
+    :unreadable(reason) => made_visible(reason)
     :unknown_count_unit => "the count unit is unknown: ask whether it's per lb or per kg"
     :no_price => "no price is given"
     :price_too_large => "the price is too large to work out"
   }
+}
+
+// Writes each invisible format character by its code, such as <U+200E>.
+fn made_visible(text: Str) -> Text {
+  var shown = ""
+  for c in text.chars {
+    if unicode.category(c) is :format {
+      shown += "<U+{Int(c).hex(4).upper_ascii()}>"
+    } else {
+      shown.push_char(c)
+    }
+  }
+
+  shown
 }
 
 fn size_in_words(offer: Offer) -> Text {
