@@ -26,3 +26,11 @@ test "$(grep -c '^HLSO .* per lb$' out)" = 6
 
 "$PROGRAM" buyers offers pond > out
 test "$(awk '/Buyer/ { sum += $1 } END { print sum }' out)" = 200000
+
+# With every other buyer listed, the rest are flagged.
+awk 'BEGIN { for (i = 1; i <= 20000; i += 2) printf "buyer Buyer %d\n", i }' >> farm.txt
+code=0
+"$PROGRAM" rank offers > out || code=$?
+test "$code" = 1
+sed -n 2p out | grep -q 'Buyer 19999:'
+test "$(grep -c "isn't a listed buyer" out)" = 10000
