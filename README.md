@@ -89,5 +89,6 @@ wording the results. Each built-in spelling of a unit, a lot and the glaze has a
 commands print, apart from spacing, is compared with a plain model (src/market.tests) on random
 offers, grades and samples. That model has no aliases, terms or unreadable lines, which are tested by
 example. Random files and offers also test that no line is lost to the way that it ends, no part of an
-offer to a colon, and no minus sign to being taken for a dash. It isn't proved that the program never
+offer to a colon, and no minus sign to being taken for a dash. They test too that just the listed names
+are passed over, and which points flag an offer or stop a sample. It isn't proved that the program never
 crashes, but that's tested on jumbled lines and the largest numbers.
