@@ -4,8 +4,9 @@
 None.
 
 ## Rules that must always hold
-1. Glaze never counts as shrimp weight.
-2. Each sampled animal goes to at most one grade, and none is lost from the tally.
+1. Glaze never counts as shrimp weight, in a price, a size, a limit or a cost.
+2. Each sampled animal goes to at most one grade, and none is lost from the tally. In `harvest` it
+   stands for many animals, each of which goes to at most one offer.
 3. Boundary cases are settled the same way every time, and no animal goes to a grade that it's too
    light for.
 4. An offer whose count unit is unknown is flagged and left out of the ranking.
@@ -15,6 +16,9 @@ None.
 7. Once the farm lists its buyers, no text of an offer is passed over as a name unless it's a listed
    name.
 8. A listed name never changes what its offer means, or gets it flagged.
+9. A harvest plan never promises shrimp that the pond doesn't have: all its cartons can be filled at
+   once, from animals that fit their offers, with no gram used twice.
+10. A plan gives each offer nothing, or an amount within its limits.
 
 ## Other rules that a user would notice
 - A count unit is unknown if neither the line nor the cut has one, or if the line names one that isn't
@@ -30,9 +34,16 @@ None.
   Its offer lines always state the count unit, and have no price. If one of the farm's names would
   make a line read back differently, as one with a control character does, the command stops.
 - `buyers` gives an animal to the best-paying offer that it fits, and assumes that a buyer takes any
-  amount.
-- Offers whose live prices agree to four decimals keep the order of their lines. Nothing is deducted
-  for processing or freight.
+  amount, whatever its limits.
+- Offers whose live prices agree to four decimals keep the order of their lines. Only `harvest` deducts
+  anything for processing or freight.
+- A minimum and a maximum are compared by their exact weights. Limits that no whole number of cartons
+  meets, as in `10x2kg min 101 kg max 119 kg`, aren't flagged, and the offer takes nothing.
+- Cartons can be filled only if the unsold shrimp cover their live weight after it's rounded up to a gram.
+- An offer with no pack takes whole kilograms that include the ice, unless it says `net weight`.
+- A margin starts from the rounded live price, and `paid` from the offer's own. So a `net` can be below
+  0 where the margin is under 0.0001.
+- A `cost` line may name its cut by an alias. A point in a cost is always a decimal point.
 - `decode` flags a price that's too large to work out, but not an offer that has no price.
 - A line with no glaze has none. One that says `frozen count` or `gross weight` must state its glaze.
 - An unknown word, or a part that's given twice, flags the whole offer. One bad line in the farm file
@@ -48,13 +59,14 @@ None.
   - a word that could change the figures: `%`, `percent`, `pct`, `glaze`, `glazed`, `glazing`,
     `deglazed`, `net`, `nett`, `weight`, `count`, `per`, a weight unit (`lb` or `pounds`), a currency
     of the farm's, any currency sign, `dollars` or `euros`. Forms such as `㎏` and `％` count too.
+  - `min` or `max` with a number as its next word. `Max Foods 2:` is a name.
   - a slash that isn't between two initials (`A/S`) or two numbers.
   - brackets at its end. `Acme (Thailand) Ltd:` is a name.
   - both a cut and a grade, or one of them and no unknown word. `1/7:` is a grade, but `1/7/2027:` is
-    a date.
+    a date. `min`, `max` and `cartons` are known words, so `PD Max:` isn't a name.
 - A dash separates parts, as in `HLSO - $9/kg` and `HLSO-$9/kg`. But one that touches only the price,
   as in `HLSO -$9/kg`, is a minus sign, and flags the offer.
 - A number with a comma in it is refused. Numbers are below a billion, with up to 2 decimals in a
-  percentage, 3 in a weight, 4 in a price and 8 in a rate.
+  percentage, 3 in a weight, 4 in a price or a cost, and 8 in a rate.
 - The farm file can't redefine a built-in word, and an alias can only use names defined above it. The
   longest name that matches wins.
