@@ -23,13 +23,22 @@ pub fn unlisted_buyer(farm: Farm, text: Str) -> Str? {
 fn passes_for_name(farm: Farm, name: Str) -> Bool {
   head = farm.vocabulary.words_of(name).flat_map(word => plainly(farm, word))
   has_figures = head.any(word => changes_figures(farm, word)) or has_unit_slash(head)
-  not (names_goods(farm, head) or has_figures or ends_with_remark(head))
+  not (names_goods(farm, head) or has_figures or has_limit(head) or ends_with_remark(head))
 }
 
 // Spells out the likes of ㎏ and ％. It leaves the farm's own names, and signs such as ₨.
 fn plainly(farm: Farm, word: Text) -> List<Text> {
   if farm.vocabulary.knows(word) or is_sign(word, :currency_symbol) { return [word] }
   farm.vocabulary.words_of(unicode.nfkc(word))
+}
+
+// Without a number after it, the word may be part of a name, as in Max Foods.
+fn has_limit(head: [Text]) -> Bool {
+  for index in 1..head.size {
+    if head[index - 1] is "min" | "max" and is_number(head[index]) { return true }
+  }
+
+  false
 }
 
 // Whatever is in the brackets of "Acme (libras)" may be about the offer.

@@ -57,6 +57,16 @@ test "a date, a U or a name that has a grade in it is still passed over" {
   expect reading_of("{name}: HLSO 21/25 @9/kg") == reading_of("HLSO 21/25 @9/kg")
 }
 
+test "a limit before the colon isn't taken for a name, but Max and Min are" {
+  for head in ["Acme max 50 cartons", "Acme MIN50", "Acme max. 50 boxes", "Acme ｍａｘ ５０"] {
+    expect reading_of("{head}: HLSO 21/25 6x2kg") is :unreadable(_)
+  }
+
+  for name in ["Max", "Min", "Max Foods 2", "2 Min", "Climax 5", "Cartons"] {
+    expect reading_of("{name}: HLSO 21/25") == reading_of("HLSO 21/25")
+  }
+}
+
 test "a grade before the colon isn't taken for a name" {
   expect reading_of("21/25: HLSO $9/kg") == reading_of("HLSO 21/25 $9/kg")
   expect reading_of("21/25: HLSO 26/30 $9/kg") == :unreadable("the grade is given twice")

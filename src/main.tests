@@ -345,6 +345,70 @@ test "a flag shows a left-to-right mark by its code" with scenarios {
   })
 }
 
+test "decode shows an offer's limits" with scenarios {
+  input = """
+    Max Foods: HLSO 21/25 MAX 2000kgs 6x1.8kg 10% glaze $9/kg min 50 cartons
+    max 1 carton: HOSO 30/40 10x2kg
+    """
+  stdout = """
+    Line 1: Max Foods: HLSO 21/25 MAX 2000kgs 6x1.8kg 10% glaze $9/kg min 50 cartons
+      cut          headless, shell on (65% of the live weight)
+      size         21 to 25 pieces per pound
+      packing      6 blocks of 1.8 kg, with 9.72 kg of shrimp in all
+      glaze        10% ice, included in the stated weight; pieces are counted without it
+      amount       at least 50 cartons, at most 2000 kg
+      price        USD 9 per kg
+      live price   USD 6.5000 per kg
+      live weight  27.914 to 33.231 g per animal
+
+    Line 2: max 1 carton: HOSO 30/40 10x2kg
+      cut          head on, shell on (100% of the live weight)
+      size         30 to 40 pieces per kilogram
+      packing      10 blocks of 2 kg, with 20 kg of shrimp in all
+      glaze        none
+      amount       at most 1 carton
+      live weight  25.000 to 33.334 g per animal
+
+    """
+  with_tool(() => {
+    expect run_command("decode", input: input) == CommandResult { stdout }
+  })
+}
+
+test "limits that can't be used flag their offer" with scenarios {
+  input = """
+    HOSO 30/40 $6/kg max 50 cartons
+    HOSO 30/40 10x2kg $6/kg min 51 cartons max 1000 kg
+    HOSO 30/40 10x2kg $6/kg min 50 cartons max 1000 kg
+    Acme max 50 cartons: HOSO 30/40 10x2kg $6/kg
+    """
+  stdout = """
+    Rank  USD/live kg  Live weight         Line  Offer
+       1       6.0000  25.000 to 33.334 g     3  HOSO 30/40 10x2kg $6/kg min 50 cartons max 1000 kg
+
+    FLAGGED, and left out of the ranking:
+      Line 1: HOSO 30/40 $6/kg max 50 cartons
+        a limit in cartons needs a pack
+      Line 2: HOSO 30/40 10x2kg $6/kg min 51 cartons max 1000 kg
+        the minimum is above the maximum
+      Line 4: Acme max 50 cartons: HOSO 30/40 10x2kg $6/kg
+        can't tell what "acme" means here
+
+    """
+  with_tool(() => {
+    expect run_command("rank", input: input) == CommandResult { exit_code: 1, stdout }
+  })
+}
+
+test "--packing refuses limits" with scenarios {
+  with_tool(() => {
+    expect run_command("fit --packing '6x2kg min 5 kg'", input: "27")
+      == refused("--packing: the minimum isn't part of the packing")
+    expect run_command("fit --packing 'max 5 cartons'", input: "27")
+      == refused("--packing: the maximum isn't part of the packing")
+  })
+}
+
 test "a reader that goes away ends the tool with 141" with scenarios {
   with_tool(() => {
     write_file("offers", "HLSO 21/25")

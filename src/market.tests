@@ -27,7 +27,11 @@ data Goods { product: Product, counts: Counts, stated_unit: Unit?, carton: Carto
 type PricedBy = weight(Unit) | block | carton
 data Quote { cents: Int, is_in_euros: Bool, by: PricedBy }
 
-data Posting { line: Int, text: Text, goods: Goods, quote: Quote? }
+// With no unit, it's a number of cartons.
+data Bound { number: Int, unit: Unit? }
+data Bounds { least: Bound?, most: Bound? }
+
+data Posting { line: Int, text: Text, goods: Goods, quote: Quote?, bounds: Bounds }
 
 pub type Market { postings: List<Posting>, pub readonly offers_file: Text }
 
@@ -95,6 +99,35 @@ fn random_quote(edit rng: Rng) -> Quote? {
   }
 }
 
+// The stated weight, in tenths of a nanogram.
+fn Bound.weight(self, carton: Carton) -> i128 {
+  i128(@number) * match @unit {
+    some(unit) => 10 * unit.nanograms
+    none => carton.blocks * carton.tenths * carton.unit.nanograms
+  }
+}
+
+fn random_bound(edit rng: Rng) -> Bound? {
+  if rng.chance(0.5) { return none }
+  units: List<Unit?> = [none, none, :kg, :kg, :lb, :g, :oz]
+  largest = pick(edit rng, [5, 100, 5000])
+  Bound { number: rng.between(1, largest), unit: pick(edit rng, units) }
+}
+
+fn random_bounds(edit rng: Rng, carton: Carton) -> Bounds {
+  (least, most) = (random_bound(edit rng), random_bound(edit rng))
+  if least is some(low) and most is some(high) and low.weight(carton) > high.weight(carton) {
+    return Bounds { least: most, most: least }
+  }
+
+  Bounds { least, most }
+}
+
+fn Bound.spelled(self, edit rng: Rng) -> Text {
+  unit = @unit else return "{@number} {pick(edit rng, ["carton", "cartons"])}"
+  "{@number}{pick(edit rng, ["", " "])}{unit.spelled(edit rng)}"
+}
+
 fn Unit.spelled(self, edit rng: Rng) -> Text {
   if self is :kg | :lb and rng.chance(0.5) { "{@name}s" } else { @name }
 }
@@ -138,7 +171,7 @@ fn Quote.spelled(self, edit rng: Rng) -> Text {
 }
 
 // An offer's parts in any order, and in any of their spellings.
-fn offer_parts(edit rng: Rng, goods: Goods, quote: Quote?) -> List<Text> {
+fn offer_parts(edit rng: Rng, goods: Goods, quote: Quote?, bounds: Bounds) -> List<Text> {
   var size = goods.counts.spelled(edit rng)
   if goods.stated_unit is some(unit) {
     size += pick(edit rng, ["/", " ", " per ", " pcs/", " count per "]) + unit.spelled(edit rng)
@@ -148,17 +181,20 @@ fn offer_parts(edit rng: Rng, goods: Goods, quote: Quote?) -> List<Text> {
   parts.push(goods.product.code)
   parts.push(size)
   if quote is some(price) { parts.push(price.spelled(edit rng)) }
+  if bounds.least is some(bound) { parts.push("min {bound.spelled(edit rng)}") }
+  if bounds.most is some(bound) { parts.push("max {bound.spelled(edit rng)}") }
   rng.shuffle(edit parts)
   parts
 }
 
 pub fn random_parts(edit rng: Rng) -> List<Text> {
   (goods, quote) = (random_goods(edit rng), random_quote(edit rng))
-  offer_parts(edit rng, goods, quote)
+  bounds = random_bounds(edit rng, goods.carton)
+  offer_parts(edit rng, goods, quote, bounds)
 }
 
-fn offer_text(edit rng: Rng, goods: Goods, quote: Quote?) -> Text {
-  parts = offer_parts(edit rng, goods, quote)
+fn offer_text(edit rng: Rng, goods: Goods, quote: Quote?, bounds: Bounds) -> Text {
+  parts = offer_parts(edit rng, goods, quote, bounds)
   name: Text = if rng.chance(0.3) { "" } else { "{pick(edit rng, buyer_names)}: " }
   text = name + parts.join(pick(edit rng, [" ", ", ", "; ", " - "]))
   if rng.chance(0.3) { text.upper_ascii() } else { text }
@@ -182,9 +218,10 @@ pub fn random_market(edit rng: Rng) -> Market {
       quote = earlier.quote
     }
 
-    text = offer_text(edit rng, goods, quote)
+    bounds = random_bounds(edit rng, goods.carton)
+    text = offer_text(edit rng, goods, quote, bounds)
     lines.push(text)
-    postings.push(Posting { line: lines.size, text, goods, quote })
+    postings.push(Posting { line: lines.size, text, goods, quote, bounds })
   }
 
   Market { postings, offers_file: lines.join("\n") }
@@ -261,6 +298,10 @@ fn Goods.live_weights(self) -> Text {
 // What a command prints, without its blank lines and with one space between words.
 pub data Printed { exit_code: Int, lines: List<Text> }
 
+fn Bound.in_words(self) -> Text {
+  "{@number} {@unit?.name else if @number == 1 { "carton" } else { "cartons" }}"
+}
+
 fn Posting.decoded(self) -> List<Text> {
   (product, carton) = (@goods.product, @goods.carton)
   blocks = "{carton.blocks} block{if carton.blocks == 1 { "" } else { "s" }}"
@@ -275,6 +316,14 @@ fn Posting.decoded(self) -> List<Text> {
     "packing {blocks} of {decimal(carton.tenths, 1)} {carton.unit.name}, with {kilograms} kg of shrimp in all",
     if carton.ice == 0 { "glaze none" } else { "glaze {ice}" },
   ]
+
+  match (@bounds.least, @bounds.most) {
+    (some(least), some(most)) =>
+      lines.push("amount at least {least.in_words()}, at most {most.in_words()}")
+    (some(least), none) => lines.push("amount at least {least.in_words()}")
+    (none, some(most)) => lines.push("amount at most {most.in_words()}")
+    (none, none) => {}
+  }
 
   if @quote is some(quote) {
     lot = match quote.by {

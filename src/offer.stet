@@ -30,7 +30,19 @@ pub type Lot = weight(WeightUnit) | block(Pack) | carton(Pack)
 
 pub data Price { amount: Amount, currency: Currency, lot: Lot }
 
-pub data Offer { cut: Cut, grade: Grade, count_unit: CountUnit?, packing: Packing, price: Price? }
+// The least or the most that a buyer takes. A weight is on the same basis as the pack's.
+pub type Limit = cartons(Count) | weight(Count, WeightUnit)
+
+pub data Limits { minimum: Limit? = none, maximum: Limit? = none }
+
+pub data Offer {
+  cut: Cut,
+  grade: Grade,
+  count_unit: CountUnit?,
+  packing: Packing,
+  price: Price?,
+  limits: Limits = Limits {},
+}
 
 // The units as the law defines them: a pound is 453.59237 grams, and has 16 ounces.
 spec fn picograms_in(unit: WeightUnit) -> Int {
@@ -57,6 +69,29 @@ fn Lot.picograms(self) -> i128 {
     :block(pack) => i128(pack.unit.nanograms) * pack.quantity.units
     :carton(pack) => i128(pack.unit.nanograms) * pack.quantity.units * pack.blocks
   }
+}
+
+// With no pack, shrimp is sold by the whole kilogram.
+pub fn Packing.carton(self) -> Lot {
+  :carton(@pack else Pack { blocks: 1, quantity: 1, unit: :kg })
+}
+
+// A limit in whole cartons. It has ice in it just when the carton does, so no glaze comes off.
+fn Limit.in_cartons(self, carton: Lot, rounding: Round) -> i128 {
+  match self {
+    :cartons(count) => count
+    :weight(count, unit) =>
+      (Lot.weight(unit).picograms() * count).div_round(carton.picograms(), rounding) else never
+  }
+}
+
+// Compares exact weights, without working out that of many cartons, which may not fit in an i128.
+pub fn Limit.is_above(self, other: Limit, carton: Lot) -> Bool {
+  if self is :weight(count, unit) and other is :weight(other_count, other_unit) {
+    return i128(count) * unit.nanograms > i128(other_count) * other_unit.nanograms
+  }
+
+  @in_cartons(carton, :ceiling) > other.in_cartons(carton, :floor)
 }
 
 fn Packing.ice(self, basis: Basis) -> Glaze {

@@ -5,7 +5,7 @@ import ./crop { Fit }
 import ./entries { Entry }
 import ./farm { Farm }
 import ./measures { Grams, short_text }
-import ./offer { Offer, Packing, Price }
+import ./offer { Limit, Limits, Offer, Packing, Price }
 import ./ranking { Bid, Flag, LeftOut, Ranking }
 import ./sizing { Sizing }
 
@@ -31,6 +31,7 @@ fn offer_rows(farm: Farm, offer: Offer) -> List<List<Text>> {
     ["  size", size_in_words(offer)],
   ]
   rows.append(packing_rows(offer.packing))
+  if limits_in_words(offer.limits) is some(amount) { rows.push(["  amount", amount]) }
   if offer.price is some(price) {
     rows.push(["  price", price_in_words(price)])
     rows.push(match offer.per_live_kilogram(price) {
@@ -99,6 +100,20 @@ fn glaze_in_words(packing: Packing) -> Text {
   weights = if packing.weighed is :glazed { "included in" } else { "on top of" }
   counts = if packing.counted is :glazed { "with" } else { "without" }
   "{short_text(packing.glaze)}% ice, {weights} the stated weight; pieces are counted {counts} it"
+}
+
+fn limits_in_words(limits: Limits) -> Text? {
+  var halves = List<Text>()
+  if limits.minimum is some(limit) { halves.push("at least {limit_in_words(limit)}") }
+  if limits.maximum is some(limit) { halves.push("at most {limit_in_words(limit)}") }
+  if halves.is_empty() { none } else { halves.join(", ") }
+}
+
+fn limit_in_words(limit: Limit) -> Text {
+  match limit {
+    :cartons(count) => if count == 1 { "1 carton" } else { "{count} cartons" }
+    :weight(count, unit) => "{count} {unit.name}"
+  }
 }
 
 fn price_in_words(price: Price) -> Text {

@@ -2,7 +2,7 @@
 // whole line, since it might have changed the size or the price.
 import ./farm { Farm }
 import ./measures { Amount, CountUnit, Glaze, Money, Quantity, Thousandths, WeightUnit }
-import ./offer { Currency, Cut, Lot, Offer, Pack, Packing, Price }
+import ./offer { Currency, Cut, Limit, Limits, Lot, Offer, Pack, Packing, Price }
 import ./sizing { Grade }
 import ./words { Unreadable, Words, after_minus_signs, is_number }
 
@@ -15,6 +15,8 @@ table Part | title: Str {
   counted  | "real or frozen count"
   term     | "a term"
   price    | "the price"
+  minimum  | "the minimum"
+  maximum  | "the maximum"
 }
 
 // A price as it's written. The pack that it refers to may come later in the line.
@@ -29,6 +31,7 @@ data Draft {
   count_unit: StatedUnit = :unstated,
   packing: Packing = Packing {},
   quote: Quote? = none,
+  limits: Limits = Limits {},
 }
 
 type StatedUnit = unstated | known(CountUnit) | unknown
@@ -58,13 +61,34 @@ pub fn read_offer(farm: Farm, text: Str) -> Offer {
     price = Price { amount: quote.amount, currency: quote.currency, lot }
   }
 
-  Offer { cut, grade, count_unit: count_unit(draft.count_unit, cut), packing: draft.packing, price }
+  check_limits(draft.limits, draft.packing)
+  Offer {
+    cut,
+    grade,
+    count_unit: count_unit(draft.count_unit, cut),
+    packing: draft.packing,
+    price,
+    limits: draft.limits,
+  }
+}
+
+fn check_limits(limits: Limits, packing: Packing) {
+  has_cartons = limits.minimum is some(:cartons(_)) or limits.maximum is some(:cartons(_))
+  if has_cartons and packing.pack is none {
+    fail Unreadable { reason: "a limit in cartons needs a pack" }
+  }
+
+  (some(minimum), some(maximum)) = (limits.minimum, limits.maximum) else return
+  if minimum.is_above(maximum, packing.carton()) {
+    fail Unreadable { reason: "the minimum is above the maximum" }
+  }
 }
 
 // Reads just the packing of an offer, such as `6x1.8kg 10% glaze`.
 pub fn read_packing(farm: Farm, text: Str) -> Packing {
   draft = read_parts(farm, text)
-  if draft.given.first_where(part => part is :cut | :grade | :price) is some(extra) {
+  if draft.given.first_where(part => part is :cut | :grade | :price | :minimum | :maximum)
+      is some(extra) {
     fail Unreadable { reason: "{extra.title} isn't part of the packing" }
   }
 
@@ -130,6 +154,14 @@ fn Draft.read_part(edit self, farm: Farm, edit line: Words) -> Part {
       @packing.counted = if line.peek() == "real" { :deglazed } else { :glazed }
       line.skip(2)
       :counted
+    }
+    ("min", _) => {
+      @limits.minimum = read_limit(edit line)
+      :minimum
+    }
+    ("max", _) => {
+      @limits.maximum = read_limit(edit line)
+      :maximum
     }
     ("no", "glaze") | ("glaze" | "glazed", _) | (_, "%") => {
       @packing.glaze = read_glaze(edit line)
@@ -200,6 +232,16 @@ fn read_pack(edit line: Words) -> Pack {
   if unit is :g { refuse_thousands_point(written) }
   line.skip()
   Pack { blocks, quantity, unit }
+}
+
+// Reads `min 50 cartons` or `max 2000 kg`.
+fn read_limit(edit line: Words) -> Limit {
+  line.skip()
+  count = line.read_count()
+  if line.eat(["carton", "cartons"]) { return :cartons(count) }
+  unit = weight_unit(line.peek()) else fail line.expected("the limit's cartons, kg, g, lb or oz")
+  line.skip()
+  :weight(count, unit)
 }
 
 // Reads `10% glaze`, `glaze 10%` or `no glaze`.

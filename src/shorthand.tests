@@ -197,3 +197,58 @@ test "an alias doesn't hide a point that may mark thousands" {
     reason: "the point in \"1.800\" may mark thousands",
   }
 }
+
+test "a limit is a whole number of cartons, or of any weight unit" {
+  (text, limit) = each(
+    ("1 carton", Limit.cartons(1)),
+    ("999999999CARTONS", Limit.cartons(999_999_999)),
+    ("5 MC", Limit.cartons(5)),
+    ("5kgs", Limit.weight(5, :kg)),
+    ("5 g", Limit.weight(5, :g)),
+    ("5 lbs", Limit.weight(5, :lb)),
+    ("5 oz", Limit.weight(5, :oz)),
+  )
+  expect decoded("HLSO 21/25 min {text} 6x2kg").limits == Limits { minimum: limit }
+  expect decoded("Max. {text} HLSO 21/25 6x2kg").limits == Limits { maximum: limit }
+}
+
+test "a limit's unit isn't taken for the count unit" {
+  expect decoded("PUD 41/50 max 100 kg").count_unit is none
+}
+
+test "a doubtful limit is refused, with the reason" {
+  (word, title) = each(("min", "minimum"), ("max", "maximum"))
+  for number in ["", "0", "-5", "1.5", "2.000", "2,000", "1000000000"] {
+    expect refusal("HLSO 21/25 {word} {number} kg").starts_with("expected a whole number from 1")
+  }
+
+  for unit in ["", "block", "tons", "000 kg", "% glaze", "x2kg"] {
+    expect refusal("HLSO 21/25 {word} 5 {unit}").starts_with("expected the limit's cartons, kg")
+  }
+
+  expect refusal("HLSO 21/25 {word} 5 cartons") == "a limit in cartons needs a pack"
+  expect refusal("HLSO 21/25 {word} 5 kg {word} 5 kg") == "the {title} is given twice"
+}
+
+test "a minimum and a maximum are compared by their exact weights" {
+  line = "HLSO 21/25 {each("", "20% glaze", "20% glaze NW")}"
+  vast = "999999999x999999999kg"
+  for limits in [
+    "10x2kg min 50 cartons max 1000 kg",
+    "10x2kg min 1000 kg max 50 cartons",
+    "10x2kg min 101 kg max 119 kg",
+    "min 16 oz max 1 lb",
+    "{vast} min 999999999 cartons max 999999999 cartons",
+  ] {
+    expect refusal("{line} {limits}") == "accepted"
+  }
+
+  for limits in [
+    "10x2kg min 50 cartons max 999999 g",
+    "10x2kg min 1000001 g max 50 cartons",
+    "min 454 g max 1 lb",
+    "{vast} min 999999999 cartons max 999999998 cartons",
+  ] {
+    expect refusal("{line} {limits}") == "the minimum is above the maximum"
+  }
+}
