@@ -17,6 +17,12 @@ grades HLSO = U/15 16/20 21/25 26/30 31/35 36/40 41/50 51/60 61/70 71/90
 grades HOSO = 20/30 30/40 40/50 50/60 60/70 70/80 80/100
 grades PDTO = 16/20 21/25 26/30 31/40 41/50 51/60
 
+# What it costs to process and ship a kilogram of a cut, without ice, in the farm's currency.
+# A cut that has no line costs nothing.
+cost HOSO = 0.30
+cost HLSO = 0.80
+cost PDTO = 2
+
 # Words that describe the goods and change no figure.
 term IQF = individually quick frozen
 term BQF = block frozen

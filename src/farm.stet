@@ -1,6 +1,6 @@
-// The farm's abbreviations, yield table and buyers. Each line of its file is `KIND NAME = VALUE`.
+// The farm's abbreviations, yields, costs and buyers. Each line of its file is `KIND NAME = VALUE`.
 import unicode
-import ./measures { CountUnit, Factor, Rate, Yield }
+import ./measures { Cost, CountUnit, Factor, Money, Rate, Yield }
 import ./offer { Currency, Cut, Term }
 import ./sizing { Grade }
 import ./words { BadLine, Unreadable, Words, content_lines, is_number, split }
@@ -65,7 +65,22 @@ fn Buyers.add(edit self, name: Str) {
   if not @keys.add(buyer_key(name)) { fail Unreadable { reason: "\"{name}\" is listed twice" } }
 }
 
-pub data Farm { vocabulary: Vocabulary, currency: Currency, ladders: List<Ladder>, buyers: Buyers }
+pub type Costs { by_code: Map<Text, Cost> = Map() }
+
+pub fn Costs.of_cut(self, cut: Cut) -> Cost { @by_code.get(cut.code) else 0 }
+
+fn Costs.add(edit self, cut: Cut, cost: Cost) {
+  if @by_code.has(cut.code) { fail Unreadable { reason: "{cut.code} already has a cost" } }
+  @by_code[cut.code] = cost
+}
+
+pub data Farm {
+  vocabulary: Vocabulary,
+  currency: Currency,
+  ladders: List<Ladder>,
+  buyers: Buyers,
+  costs: Costs,
+}
 
 // The ladder of the cut that's named, or else the first in the file.
 pub fn Farm.ladder(self, cut_name: Str?) -> Ladder {
@@ -169,12 +184,22 @@ fn read_rate(value: Str) -> Rate {
   Rate.of(factor) else fail bad
 }
 
+fn read_cost(value: Str) -> Cost {
+  bad = Unreadable {
+    reason: "a cost must be 0 or more and below a billion, with at most 4 decimals",
+  }
+
+  money = Money.read(unicode.trim(value)) else fail bad
+  Cost.of(money) else fail bad
+}
+
 // A farm whose file is still being read.
 type Draft {
   vocabulary: Vocabulary = Vocabulary {},
   currency: Currency? = none,
   ladders: List<Ladder> = [],
   buyers: Buyers = Buyers {},
+  costs: Costs = Costs {},
 }
 
 // The currency that has no rate is the farm's own.
@@ -217,11 +242,12 @@ fn Draft.add_line(edit self, line: Str) {
     "currency" => @add_currency(name, value)
     "cut" => @vocabulary.define(name, :cut(read_cut(name, value else "")))
     "grades" => @add_ladder(name, value else "")
+    "cost" => @costs.add(@vocabulary.cut_named(name), read_cost(value else ""))
     "term" => @vocabulary.define(name, :term(Term { code: name, meaning: read_meaning(value) }))
     "alias" => @vocabulary.define(name, :alias(@vocabulary.read_alias(value else "")))
     "buyer" => @buyers.add(unicode.trim(line.trim_prefix(kind)))
     else => fail Unreadable {
-      reason: "a line must begin with currency, cut, grades, term, alias or buyer",
+      reason: "a line must begin with currency, cut, grades, cost, term, alias or buyer",
     }
   }
 }
@@ -234,5 +260,11 @@ pub fn Farm.parse(text: Str) -> Farm {
 
   currency = draft.currency
     else fail Unreadable { reason: "it needs the farm's own currency, as in \"currency USD\"" }
-  Farm { vocabulary: draft.vocabulary, currency, ladders: draft.ladders, buyers: draft.buyers }
+  Farm {
+    vocabulary: draft.vocabulary,
+    currency,
+    ladders: draft.ladders,
+    buyers: draft.buyers,
+    costs: draft.costs,
+  }
 }

@@ -99,3 +99,21 @@ test "listing a buyer defines no word, and clashes with none" {
   text = each("buyer {name}\n{farm_text()}", "{farm_text()}buyer {name}")
   expect Farm.parse(text).vocabulary == example_farm().vocabulary
 }
+
+test "a cut has the cost on its line, or else 0" {
+  (text, cost) = each(("0", Money.units(0)), ("999999999.9999", Money.units(9_999_999_999_999)))
+  costing = Farm.parse(farm_text() + "cost {each("P&D", "pd")} = {text}")
+  expect costing.costs.of_cut(costing.vocabulary.cut_named("P&D")) == cost
+  expect costing.costs.of_cut(costing.vocabulary.cut_named("HLSO")) == 0.8
+  expect costing.costs.of_cut(costing.vocabulary.cut_named("PUD")) == 0
+}
+
+test "a cost is a plain number, and comes once, below its cut" {
+  value = each("", "=", "= -1", "= 1000000000", "= 0.00001", "= 0,80", "= USD 1", "= 1/kg")
+  expect refusal("cost A {value}").starts_with("a cost must be 0 or more")
+  expect refusal("cost B = 1\ncut B = 50%: b") == "\"B\" hasn't been defined as a cut"
+  expect Farm.parse(farm_text() + "cost P&D = 0\ncost PD = 0") fails BadLine {
+    reason: "P&D already has a cost",
+    ..,
+  }
+}

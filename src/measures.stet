@@ -41,6 +41,9 @@ pub table CountUnit | weight: WeightUnit {
 pub type Money = Decimal(4)
 pub type Amount = Money where 0 < it < 1_000_000_000
 
+// What it costs to process and ship a kilogram of a cut, without ice, in the farm's currency.
+pub type Cost = Money where 0 <= it < 1_000_000_000
+
 pub type Factor = Decimal(8)
 
 // What one unit of a currency is worth in the farm's own.
