@@ -57,7 +57,7 @@ spec fn picograms_in(unit: WeightUnit) -> Int {
 }
 
 // A Quantity is in thousandths, so a picogram measures any lot exactly.
-fn Lot.picograms(self) -> i128 {
+pub fn Lot.picograms(self) -> i128 {
   claim match self {
     :weight(unit) => result == picograms_in(unit)
     :block(pack) => result * 1000 == pack.quantity.units * picograms_in(pack.unit)
@@ -77,7 +77,7 @@ pub fn Packing.carton(self) -> Lot {
 }
 
 // A limit in whole cartons. It has ice in it just when the carton does, so no glaze comes off.
-fn Limit.in_cartons(self, carton: Lot, rounding: Round) -> i128 {
+pub fn Limit.in_cartons(self, carton: Lot, rounding: Round) -> i128 {
   match self {
     :cartons(count) => count
     :weight(count, unit) =>
@@ -102,7 +102,7 @@ fn Packing.ice(self, basis: Basis) -> Glaze {
 }
 
 // The shrimp in a lot, in ten-thousandths of a picogram.
-fn Packing.shrimp_in(self, lot: Lot) -> i128 {
+pub fn Packing.shrimp_in(self, lot: Lot) -> i128 {
   // The shrimp and the ice add up to the stated weight, unless that already leaves the ice out.
   claim if @weighed is :glazed {
     result + lot.picograms() * @glaze.units == lot.picograms() * 10_000
@@ -123,7 +123,7 @@ pub fn Packing.shrimp_grams(self, pack: Pack) -> i128 {
 }
 
 // A gram, in the units of `shrimp_in`.
-const shrimp_gram = 10_000_000_000_000_000
+pub const shrimp_gram = 10_000_000_000_000_000
 
 // Returns none if the count unit is unknown.
 pub fn Offer.sizing(self) -> Sizing? {

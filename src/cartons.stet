@@ -1,0 +1,52 @@
+// How many cartons an offer takes, and what they come to in live shrimp and in money.
+import ./measures { Cost, whole }
+import ./offer { Offer, Price, shrimp_gram }
+
+// Both of these are in the units of `shrimp_in`.
+fn shrimp_per_carton(offer: Offer) -> i128 { offer.packing.shrimp_in(offer.packing.carton()) }
+
+fn shrimp_per_live_gram(offer: Offer) -> i128 {
+  i128(shrimp_gram / whole) * offer.cut.cut_yield.units
+}
+
+// The most whole cartons that the maximum allows and so many live grams can fill, or 0 if that's
+// below the minimum.
+pub fn cartons_taken(offer: Offer, unsold_grams: i128) -> i128 {
+  carton = offer.packing.carton()
+  var cartons = unsold_grams * shrimp_per_live_gram(offer) / shrimp_per_carton(offer)
+  if offer.limits.maximum is some(limit) {
+    cartons = min(cartons, limit.in_cartons(carton, :floor))
+  }
+
+  if offer.limits.minimum is some(limit) and cartons < limit.in_cartons(carton, :ceiling) {
+    return 0
+  }
+
+  cartons
+}
+
+// The live weight that fills the cartons, rounded up.
+pub fn grams_used(offer: Offer, cartons: i128) -> i128 {
+  (cartons * shrimp_per_carton(offer)).div_round(shrimp_per_live_gram(offer), :ceiling) else never
+}
+
+// What the cartons fetch, in hundredths of the farm's currency.
+pub fn cents_paid(offer: Offer, price: Price, cartons: i128) -> i128 {
+  cent = 10_000_000_000  // in the units of an Amount times a Rate
+  per_lot = i128(price.amount.units) * price.currency.rate.units
+  per_lot.mul_div(
+    cartons * offer.packing.carton().picograms(),
+    price.lot.picograms() * cent,
+    :half_up,
+  ) else panic("a ranked price for a whole harvest fits")
+}
+
+// What it costs to process and ship the shrimp in the cartons, in the same unit.
+pub fn cents_spent(offer: Offer, cost: Cost, cartons: i128) -> i128 {
+  cent = 100  // in the units of a Cost
+  (cartons * shrimp_per_carton(offer)).mul_div(
+    cost.units,
+    i128(shrimp_gram) * 1000 * cent,
+    :half_up,
+  ) else panic("the cost of a whole harvest fits")
+}
