@@ -5,6 +5,8 @@ import system
 import ./crop
 import ./entries { read_entries }
 import ./farm { Farm }
+import ./measures { Count }
+import ./plan { Plan }
 import ./ranking
 import ./report
 import ./sample { read_sample }
@@ -23,13 +25,20 @@ type Command =
   | rank(offers: cli.FileOrDash?)                      // rank offers by price per live kg
   | fit(sample: cli.FileOrDash?, FitOptions)           // show which grades a pond sample fits
   | buyers(offers: cli.File, sample: cli.FileOrDash?)  // share a sample among the best offers
+  // plan the sale of a whole harvest
+  | harvest(offers: cli.File, sample: cli.FileOrDash?, HarvestOptions)
 
 data FitOptions {
   cut: Text?,      // the cut to grade for, if it isn't the first that has grades
   packing: Text?,  // for the offer lines, such as "6x1.8kg 10% glaze"
 }
 
+data HarvestOptions {
+  kg: Count,  // the harvest's live kilograms
+}
+
 FitOptions is cli.Cli { cut as "--cut CODE", packing as "--packing TEXT" }
+HarvestOptions is cli.Cli { kg as "--kg N" }
 Options is cli.Cli { farm as "--farm FILE", command as "COMMAND" }
 
 data Outcome { output: Text, has_flags: Bool }
@@ -113,6 +122,16 @@ fn buyers(farm: Farm, offers: Source, weights: Source) -> Outcome {
   }
 }
 
+fn harvest(farm: Farm, offers: Source, weights: Source, kilograms: Count) -> Outcome {
+  ranked = ranking.rank(read_entries(farm, offers.text))
+  animals = weights.parse(text => read_sample(text))
+  planned = Plan(ranked.bids, farm.costs, animals, kilograms)
+  Outcome {
+    output: report.harvest(farm, planned, ranked.left_out),
+    has_flags: not ranked.left_out.is_empty(),
+  }
+}
+
 fn run(options: Options) -> Outcome {
   farm = read_farm(options.farm)
   match options.command {
@@ -120,6 +139,8 @@ fn run(options: Options) -> Outcome {
     :rank(offers) => rank(farm, read_operand(offers))
     :fit(weights, choices) => fit(farm, read_operand(weights), choices)
     :buyers(offers, weights) => buyers(farm, read_named(offers), read_operand(weights))
+    :harvest(offers, weights, size) =>
+      harvest(farm, read_named(offers), read_operand(weights), size.kg)
   }
 }
 

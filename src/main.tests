@@ -409,6 +409,138 @@ test "--packing refuses limits" with scenarios {
   })
 }
 
+const costless_farm = """
+  currency USD
+  currency EUR = 1.08
+  cut HOSO = 100% per kg: head on, shell on
+  cut HLSO = 65% per lb: headless, shell on
+  cut PDTO = 56% per lb: peeled and deveined, tail on
+  cut PUD = 54%: peeled, not deveined
+  grades HLSO = 21/25 26/30
+  alias $ = USD
+
+  """
+
+const costed_farm = costless_farm + "cost HOSO = 0.30\ncost HLSO = 0.80\ncost PDTO = 2\n"
+
+fn with_market(farm_file: Str, offers: Str, scene: fn()) {
+  with_tool(() => {
+    write_file("farm.txt", farm_file)
+    write_file("offers.txt", offers)
+    scene()
+  })
+}
+
+test "harvest plans a sale, and lists the flagged offers" with scenarios {
+  offers = """
+    Harbor Foods: HLSO 21/25 6x1.8kg 10% glaze $9.00/kg max 100 cartons
+    Marisco Sur: HOSO 30/40 10x2kg EUR 5.70/kg
+    Gulf Trading: HLSO 26/30 10x4lb $3.90/lb
+    Delta Packers: PUD 41/50 10x1kg $14/kg
+    """
+  stdout = """
+    Cartons   Live kg  USD paid  USD cost   USD net  Offer
+        100  1495.385   9720.00    777.60   8942.40  Harbor Foods: HLSO 21/25 6x1.8kg 10% glaze $9.00/kg max 100 cartons
+        122  2440.000  15020.64    732.00  14288.64  Marisco Sur: HOSO 30/40 10x2kg EUR 5.70/kg
+         15   418.701   2340.00    217.72   2122.28  Gulf Trading: HLSO 26/30 10x4lb $3.90/lb
+               41.894                                (left over)
+              604.020                                (fit none)
+             5000.000  27080.64   1727.32  25353.32  (whole harvest)
+
+    FLAGGED, and left out of the ranking:
+      Line 4: Delta Packers: PUD 41/50 10x1kg $14/kg
+        the count unit is unknown: ask whether it's per lb or per kg
+
+    """
+  with_market(costed_farm, offers, () => {
+    weights = "24.6 27.1 28.3 29.0 25.8 31.2 26.4 30.1 22.9 28.8"
+      + " 27.9 33.5 29.7 25.0 26.9 35.4 28.1 23.7 30.6 7.2"
+    write_file("pond.txt", weights)
+    expect run_command("harvest offers.txt pond.txt --kg 5000")
+      == CommandResult { exit_code: 1, stdout }
+  })
+}
+
+test "harvest serves the highest margin first, and skips a margin of 0" with scenarios {
+  offers = """
+    HOSO 30/40 10x2kg $5.90/kg max 10 cartons
+    PDTO 26/30 10x1kg $120/carton max 14 cartons
+    HOSO 30/40 $6/kg max 100 kg
+    HOSO 80/100 $0.30/kg
+    """
+  stdout = """
+    Cartons   Live kg  USD paid  USD cost  USD net  Offer
+          -   100.000    600.00     30.00   570.00  HOSO 30/40 $6/kg max 100 kg
+         14   250.000   1680.00    280.00  1400.00  PDTO 26/30 10x1kg $120/carton max 14 cartons
+         10   200.000   1180.00     60.00  1120.00  HOSO 30/40 10x2kg $5.90/kg max 10 cartons
+              450.000                               (left over)
+             1000.000   3460.00    370.00  3090.00  (whole harvest)
+
+    """
+  with_market(costed_farm, offers, () => {
+    expect run_command("harvest offers.txt --kg 1000", input: "30 10\n") == CommandResult { stdout }
+  })
+}
+
+test "harvest never counts glaze as shrimp, in a limit or in a cost" with scenarios {
+  offers = """
+    HLSO 21/25 10x1kg 20% glaze $9/kg max 1005 kg
+    HLSO 21/25 10x1kg 20% glaze net weight $9/bag max 1005 kg
+    HLSO 21/25 10% glaze $3/lb max 1000 lbs
+    """
+  stdout = """
+    Cartons   Live kg  USD paid  USD cost   USD net  Offer
+        100  1230.770   9000.00    640.00   8360.00  HLSO 21/25 10x1kg 20% glaze $9/kg max 1005 kg
+        100  1538.462   9000.00    800.00   8200.00  HLSO 21/25 10x1kg 20% glaze net weight $9/bag max 1005 kg
+          -   627.231   2996.08    326.16   2669.92  HLSO 21/25 10% glaze $3/lb max 1000 lbs
+              603.537                                (left over)
+             4000.000  20996.08   1766.16  19229.92  (whole harvest)
+
+    """
+  with_market(costed_farm, offers, () => {
+    write_file("pond.txt", "30 31 32\n")
+    expect run_command("harvest offers.txt pond.txt --kg 4000") == CommandResult { stdout }
+  })
+}
+
+test "harvest gives nothing short of a minimum, and sells the lightest animals first"
+    with scenarios {
+  offers = """
+    HOSO 30/50 10x2kg $8/kg min 51 cartons
+    HOSO 30/50 10x2kg $7.50/kg min 101 kg max 119 kg
+    HOSO 30/50 10x2kg $7/kg max 25 cartons
+    HOSO 41/50 10x2kg $6.50/kg
+    HOSO 30/40 10x2kg $6/kg min 500 kg
+    """
+  stdout = """
+    Cartons   Live kg  USD paid  USD cost  USD net  Offer
+         25   500.000   3500.00      0.00  3500.00  HOSO 30/50 10x2kg $7/kg max 25 cartons
+         25   500.000   3000.00      0.00  3000.00  HOSO 30/40 10x2kg $6/kg min 500 kg
+             1000.000   6500.00      0.00  6500.00  (whole harvest)
+
+    """
+  with_market(costless_farm, offers, () => {
+    write_file("pond.txt", "30 20\n")
+    expect run_command("harvest offers.txt pond.txt --kg 1000") == CommandResult { stdout }
+  })
+}
+
+test "harvest needs its kilograms, as a whole number" with scenarios {
+  option =
+    each("", "--kg", "--kg 5.000", "--kg 5,000", "--kg 5e3", "--kg 0", "--kg -5", "--kg 1000000000")
+  with_market(costed_farm, "HOSO 30/40 $6/kg", () => {
+    result = run_command("harvest offers.txt {option}", input: "30")
+    expect result.exit_code == 2 and result.stdout == "" and result.stderr.contains("--kg")
+  })
+}
+
+test "a cut's second cost stops the command" with scenarios {
+  with_market(costed_farm + "cost hlso = 0.90", "HOSO 30/40 $6/kg", () => {
+    expect run_command("harvest offers.txt --kg 5000", input: "30")
+      == refused("farm.txt, line 12: HLSO already has a cost")
+  })
+}
+
 test "a reader that goes away ends the tool with 141" with scenarios {
   with_tool(() => {
     write_file("offers", "HLSO 21/25")

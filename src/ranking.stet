@@ -1,10 +1,16 @@
 // Puts offers in order of what they pay per live kilogram.
 import ./entries { Entry, is_in_line_order }
 import ./measures { Money }
+import ./offer { Offer }
 import ./sizing { Sizing }
 
 // An offer that can be compared with others.
 pub data Bid { entry: Entry, sizing: Sizing, live_price: Money }
+
+pub fn Bid.offer(self) -> read Offer {
+  :offer(offer) = @entry.reading else panic("only an offer that was read is ranked")
+  offer
+}
 
 pub type Flag = unreadable(reason: Text) | unknown_count_unit | no_price | price_too_large
 pub data LeftOut { entry: Entry, flag: Flag }

@@ -6,10 +6,13 @@ import ./entries { Entry }
 import ./farm { Farm }
 import ./measures { Grams, short_text }
 import ./offer { Limit, Limits, Offer, Packing, Price }
+import ./plan { Plan }
 import ./ranking { Bid, Flag, LeftOut, Ranking }
 import ./sizing { Sizing }
 
 fn paragraph(text: Str) -> Text { format_table([[text]], []) }
+
+fn in_kilograms(grams: i128) -> Text { "{grams / 1000}.{Int(grams % 1000).zero_pad(3)}" }
 
 // Spells out each offer.
 pub fn decoded(farm: Farm, entries: [Entry]) -> Text {
@@ -85,8 +88,7 @@ fn packing_rows(packing: Packing) -> List<List<Text>> {
   if packing.pack is some(pack) {
     blocks =
       "{pack.blocks.with_noun("block", "blocks")} of {short_text(pack.quantity)} {pack.unit.name}"
-    grams = packing.shrimp_grams(pack)
-    kilograms = "{grams / 1000}.{Int(grams % 1000).zero_pad(3)}".without_trailing_zeros()
+    kilograms = in_kilograms(packing.shrimp_grams(pack)).without_trailing_zeros()
     rows.push(["  packing", "{blocks}, with {kilograms} kg of shrimp in all"])
   }
 
@@ -204,3 +206,32 @@ fn fit_row(animals: [Grams], sample_milligrams: i128, title: Str) -> List<Text> 
 }
 
 fn milligrams(animals: [Grams]) -> i128 { animals.sum(animal => i128(animal.units)) }
+
+// Shows what each buyer is promised, and what the harvest clears.
+pub fn harvest(farm: Farm, plan: Plan, left_out: [LeftOut]) -> Text {
+  code = farm.currency.code
+  var rows: List<List<Text>> = [
+    ["Cartons", "Live kg", "{code} paid", "{code} cost", "{code} net", "Offer"],
+  ]
+  for sale in plan.sales {
+    cartons: Text = if sale.bid.offer().packing.pack is none { "-" } else { "{sale.cartons}" }
+    rows.push(sold_row(cartons, sale.grams, sale.paid, sale.cost, sale.bid.entry.text))
+  }
+
+  for (grams, title) in [(plan.left_over, "(left over)"), (plan.fit_none, "(fit none)")] {
+    if grams != 0 { rows.push(["", in_kilograms(grams), "", "", "", title]) }
+  }
+
+  (paid, cost) = (plan.sales.sum(sale => sale.paid), plan.sales.sum(sale => sale.cost))
+  rows.push(sold_row("", plan.harvest, paid, cost, "(whole harvest)"))
+  format_table(rows, [:right, :right, :right, :right, :right]) + left_out_section(left_out)
+}
+
+fn sold_row(cartons: Str, grams: i128, paid: i128, cost: i128, title: Str) -> List<Text> {
+  [cartons, in_kilograms(grams), in_money(paid), in_money(cost), in_money(paid - cost), title]
+}
+
+fn in_money(cents: i128) -> Text {
+  sign = if cents < 0 { "-" } else { "" }
+  "{sign}{cents.abs() / 100}.{Int(cents.abs() % 100).zero_pad(2)}"
+}
