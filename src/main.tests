@@ -578,6 +578,19 @@ test "buyers prints what a plain model does" (seed: u64) with scenarios {
   })
 }
 
+test "harvest prints what a plain model does" (seed: u64) with scenarios {
+  var rng = random.new(seed)
+  offers = random_market(edit rng)
+  largest = rng.choice([3, 300, 30_000, 999_999_999]) else never
+  kilograms = rng.between(1, largest)
+  trial = offers.harvest(edit rng, kilograms)
+  with_tool(() => {
+    write_file("farm.txt", random_farm_file(edit rng))
+    write_file("offers", offers.offers_file)
+    expect printed("harvest offers --kg {kilograms}", trial.sample) == trial.printed
+  })
+}
+
 test "fit prints what a plain model does" (seed: u64) with scenarios {
   var rng = random.new(seed)
   harvest = random_harvest(edit rng)

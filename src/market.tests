@@ -1,5 +1,5 @@
-// A random market of offers, and what the commands should print for it. It's written from SPEC.md
-// and NOTES.md in exact fractions, and mustn't use any of the program's code.
+// A random market of offers, and what the commands should print for it. It's written from SPEC.md,
+// the tickets and NOTES.md in exact fractions, and mustn't use any of the program's code.
 import random { Rng }
 
 table Unit | nanograms: Int    | in_words: Str {
@@ -9,18 +9,26 @@ table Unit | nanograms: Int    | in_words: Str {
   lb       | 453_592_370_000   | " per pound"
 }
 
-// Yields and glazes are in tenths of a percent.
-table Product | code: Str | share: Int | usual_unit: Unit? {
-  head_on     | "HOSO"    | 1000       | :kg
-  headless    | "HLSO"    | 650        | :lb
-  tail_on     | "PDTO"    | 565        | :lb
-  peeled      | "PUD"     | 540        | none
+// Yields and glazes are in tenths of a percent, and costs in ten-thousandths of a dollar.
+table Product | code: Str | share: Int | usual_unit: Unit? | cost: Int {
+  head_on     | "HOSO"    | 1000       | :kg               | 0
+  headless    | "HLSO"    | 650        | :lb               | 8000
+  tail_on     | "PDTO"    | 565        | :lb               | 123_457
+  peeled      | "PUD"     | 540        | none              | 400_000
 }
 
 // A U grade runs from 0.
 data Counts { low: Int, high: Int }
 
-data Carton { blocks: Int, tenths: Int, unit: Unit, ice: Int, is_net: Bool, is_frozen_count: Bool }
+data Carton {
+  blocks: Int,
+  tenths: Int,
+  unit: Unit,
+  ice: Int,
+  is_net: Bool,
+  is_frozen_count: Bool,
+  is_stated: Bool = true,  // an offer with no pack is sold as 1x1kg
+}
 
 data Goods { product: Product, counts: Counts, stated_unit: Unit?, carton: Carton }
 
@@ -38,7 +46,13 @@ pub type Market { postings: List<Posting>, pub readonly offers_file: Text }
 fn farm_file() -> Text {
   cuts = Product.all.map(product => {
     unit: Text = if product.usual_unit is some(usual) { " per {usual.name}" } else { "" }
-    "cut {product.code} = {decimal(product.share, 1)}%{unit}: {product.name}\n"
+    cost: Text = if product.cost > 0 {
+      "cost {product.code} = {decimal(product.cost, 4)}\n"
+    } else {
+      ""
+    }
+
+    "cut {product.code} = {decimal(product.share, 1)}%{unit}: {product.name}\n{cost}"
   })
 
   "currency USD\ncurrency EUR = 1.0825\n" + cuts.join("")
@@ -107,15 +121,16 @@ fn Bound.weight(self, carton: Carton) -> i128 {
   }
 }
 
-fn random_bound(edit rng: Rng) -> Bound? {
+fn random_bound(edit rng: Rng, carton: Carton) -> Bound? {
   if rng.chance(0.5) { return none }
-  units: List<Unit?> = [none, none, :kg, :kg, :lb, :g, :oz]
+  var units: List<Unit?> = [:kg, :kg, :lb, :g, :oz]
+  if carton.is_stated { units.append([none, none]) }
   largest = pick(edit rng, [5, 100, 5000])
   Bound { number: rng.between(1, largest), unit: pick(edit rng, units) }
 }
 
 fn random_bounds(edit rng: Rng, carton: Carton) -> Bounds {
-  (least, most) = (random_bound(edit rng), random_bound(edit rng))
+  (least, most) = (random_bound(edit rng, carton), random_bound(edit rng, carton))
   if least is some(low) and most is some(high) and low.weight(carton) > high.weight(carton) {
     return Bounds { least: most, most: least }
   }
@@ -143,6 +158,7 @@ fn Carton.parts(self, edit rng: Rng) -> List<Text> {
     "{@blocks}{pick(edit rng, ["x", " × "])}{decimal(@tenths, 1)}{@unit.spelled(edit rng)}",
     pick(edit rng, ["{percent} glaze", "{percent} glazed", "glaze {percent}", "glaze: {percent}"]),
   ]
+  if not @is_stated { _ = parts.remove(0) }
   if @is_net { parts.push("net weight") } else if rng.chance(0.3) { parts.push("gross weight") }
   if @is_frozen_count {
     parts.push("frozen count")
@@ -210,6 +226,11 @@ pub fn random_market(edit rng: Rng) -> Market {
     if rng.chance(0.05) {
       goods.carton = Carton { ..goods.carton, tenths: 1, unit: :g, ice: 999 }
       quote = Quote { cents: rng.between(1, 99_999_999_999), is_in_euros: false, by: :block }
+    }
+
+    // Only a price by weight can do without a pack.
+    if rng.chance(0.3) and quote?.by is some(:weight(_)) {
+      goods.carton = Carton { ..goods.carton, blocks: 1, tenths: 10, unit: :kg, is_stated: false }
     }
 
     // The same goods and price in another size make a tie.
@@ -313,9 +334,13 @@ fn Posting.decoded(self) -> List<Text> {
     "Line {@line}: {@text}",
     "cut {product.name} ({decimal(product.share, 1)}% of the live weight)",
     "size {@goods.size_in_words()}",
-    "packing {blocks} of {decimal(carton.tenths, 1)} {carton.unit.name}, with {kilograms} kg of shrimp in all",
-    if carton.ice == 0 { "glaze none" } else { "glaze {ice}" },
   ]
+  if carton.is_stated {
+    block = "{decimal(carton.tenths, 1)} {carton.unit.name}"
+    lines.push("packing {blocks} of {block}, with {kilograms} kg of shrimp in all")
+  }
+
+  lines.push(if carton.ice == 0 { "glaze none" } else { "glaze {ice}" })
 
   match (@bounds.least, @bounds.most) {
     (some(least), some(most)) =>
@@ -440,6 +465,98 @@ pub fn Market.buyers(self, edit rng: Rng) -> Trial {
     sample: sample_text(animals),
     printed: @with_flags(sell(outlets, animals, "Best offer").0),
   }
+}
+
+// In ten-millionths of a dollar for each live kilogram.
+fn Posting.margin(self) -> i128 {
+  i128(@live_price()) * 1000 - @goods.product.cost * @goods.product.share
+}
+
+fn Goods.live_grams(self, cartons: i128) -> i128 {
+  per_gram = i128(@product.share) * 10_000_000_000
+  (cartons * @carton.shrimp(:carton) + per_gram - 1) / per_gram
+}
+
+fn Carton.weight(self, cartons: i128) -> i128 { cartons * @blocks * @tenths * @unit.nanograms }
+
+// Finds the most cartons by trial, where the program divides. There are `top / bottom` grams.
+fn Posting.cartons(self, top: i128, bottom: Int) -> i128 {
+  carton = @goods.carton
+  var cartons = i128(0)
+  for bit in reverse 0..56 {
+    more = cartons + (1 << bit)
+    is_allowed = @bounds.most is not some(most) or carton.weight(more) <= most.weight(carton)
+    if is_allowed and @goods.live_grams(more) * bottom <= top { cartons = more }
+  }
+
+  if @bounds.least is some(least) and carton.weight(cartons) < least.weight(carton) { return 0 }
+  cartons
+}
+
+fn nearest(top: i128, bottom: i128) -> i128 { (2 * top + bottom) / (2 * bottom) }
+
+fn Posting.cents_paid(self, cartons: i128) -> i128 {
+  quote = @quote else panic("only an offer with a price is served")
+  microdollars = i128(quote.cents) * if quote.is_in_euros { 10_825 } else { 10_000 }
+  match quote.by {
+    :carton => nearest(microdollars * cartons, 10_000)
+    :block => nearest(microdollars * cartons * @goods.carton.blocks, 10_000)
+    :weight(unit) => nearest(microdollars * @goods.carton.weight(cartons), 100_000 * unit.nanograms)
+  }
+}
+
+fn Goods.cents_spent(self, cartons: i128) -> i128 {
+  nearest(cartons * @carton.shrimp(:carton) * @product.cost, 1_000_000_000_000_000_000)
+}
+
+fn dollars(cents: i128) -> Text {
+  digits = "{cents.abs()}".pad_start(3, '0')
+  "{if cents < 0 { "-" } else { "" }}{digits[..digits.size - 2]}.{digits[digits.size - 2..]}"
+}
+
+fn figures(grams: i128, paid: i128, cost: i128) -> Text {
+  "{fixed(Int(grams), 3)} {dollars(paid)} {dollars(cost)} {dollars(paid - cost)}"
+}
+
+pub fn Market.harvest(self, edit rng: Rng, kilograms: Int) -> Trial {
+  ranked = @best_first()
+  sampled = random_animals(edit rng, ranked.map(posting => posting.goods))
+  (animals, grams, total) = (sampled.sorted(), i128(kilograms) * 1000, sampled.sum())
+
+  // What's left of each animal's share is this many grams, over `total`.
+  var unsold = animals.map(animal => grams * animal)
+  var lines: List<Text> = ["Cartons Live kg USD paid USD cost USD net Offer"]
+  var sold = i128(0), all_paid = i128(0), all_cost = i128(0)
+  for posting in ranked.sorted_by(posting => -posting.margin()) {
+    goods = posting.goods
+    fitting = List.filled_by(animals.size, at => at).filter(at => goods.takes(animals[at]))
+    cartons = posting.cartons(fitting.sum(at => unsold[at]), total)
+    if posting.margin() <= 0 or cartons == 0 { continue }
+    used = goods.live_grams(cartons)
+    var wanted = used * total
+    for at in fitting {
+      taken = min(wanted, unsold[at])
+      unsold[at] -= taken
+      wanted -= taken
+    }
+
+    (paid, cost) = (posting.cents_paid(cartons), goods.cents_spent(cartons))
+    count: Text = if goods.carton.is_stated { "{cartons}" } else { "-" }
+    lines.push("{count} {figures(used, paid, cost)} {posting.text}")
+    sold += used
+    all_paid += paid
+    all_cost += cost
+  }
+
+  misfits = animals.filter(animal => not ranked.any(posting => posting.goods.takes(animal)))
+  unfit = grams * misfits.sum() / total
+  if sold + unfit != grams {
+    lines.push("{fixed(Int(grams - sold - unfit), 3)} (left over)")
+  }
+
+  if unfit != 0 { lines.push("{fixed(Int(unfit), 3)} (fit none)") }
+  lines.push("{figures(grams, all_paid, all_cost)} (whole harvest)")
+  Trial { sample: sample_text(sampled), printed: @with_flags(lines) }
 }
 
 // A farm with grades for each cut that has a unit, and the cut and packing to grade a pond for.
