@@ -557,6 +557,61 @@ fn printed(arguments: Str, input: Str) -> Printed {
   Printed { exit_code: result.exit_code, lines: lines.filter(line => not line.is_empty()) }
 }
 
+fn planned(offers: Str, weights: Str, kilograms: Int) -> List<Text> {
+  write_file("offers", offers)
+  result = printed("harvest offers --kg {kilograms}", weights)
+  expect result.exit_code == 0
+  result.lines[1..]
+}
+
+test "a plan may sell nothing, and leaves out a row that comes to 0" with scenarios {
+  with_tool(() => {
+    total = "1.000 0.00 0.00 0.00 (whole harvest)"
+    expect planned("", "30", 1) == ["1.000 (fit none)", total]
+    expect planned("HOSO 30/40 $0.29/kg", "30 0.001", 1) == ["1.000 (left over)", total]
+  })
+}
+
+test "equal margins keep the ranking's order, and a margin isn't rounded" with scenarios {
+  offers = "HOSO 30/40 $6.28/kg\nHLSO 21/25 $10/kg"
+  (cost, first) = each(("0.80", "HLSO"), ("0.8001", "HOSO"))
+  with_tool(() => {
+    write_file("farm.txt", costless_farm + "cost HOSO = 0.30\ncost HLSO = {cost}")
+    expect planned(offers, "30", 100)[0].contains(first)
+  })
+}
+
+test "a live price that was rounded up may clear less than nothing" with scenarios {
+  with_tool(() => {
+    write_file("farm.txt", costless_farm + "cost HLSO = 0.0003")
+    expect planned("HLSO 21/25 $0.0002/kg 20% glaze", "30", 1000)[0]
+      .starts_with("- 999.385 0.16 0.19 -0.03 ")
+  })
+}
+
+test "the largest harvest can be planned with the largest and smallest numbers" with scenarios {
+  file = "currency USD\ncurrency BIG = 999999999.99999999\ncut A = 100% per kg: a\n"
+    + "cut B = 0.01% per kg: b\ncost A = {each("0", "999999999.9999")}"
+  pack = each("1x0.001g", "1x999999999kg", "9999x999999999kg", "999999999x999999999.999kg")
+  with_tool(() => {
+    write_file("farm.txt", file)
+    for goods in ["A no glaze", "A 99.99% glaze", "B no glaze", "B 99.99% glaze max 999999999 kg"] {
+      for price in ["@0.0001/block", "@999999999.9999/g", "BIG 999999999.9999/carton"] {
+        write_file("offers", "{goods} U/999999999 {pack} {price}")
+        result = printed("harvest offers --kg 999999999", "999999999.999 999999999.998")
+        expect result.lines.any(line => line.ends_with("(whole harvest)"))
+      }
+    }
+  })
+}
+
+test "there may be more cartons than fit in 64 bits" with scenarios {
+  with_tool(() => {
+    expect planned("HOSO 30/40 1x0.001g 99.99% glaze $1/carton", "30", 999_999_999)[0]
+      .starts_with("9999999990000000000 999999999.000 9999999990000000000.00 299999999.70 ")
+  })
+}
+
 test "decode and rank print what a plain model does" (seed: u64) with scenarios {
   var rng = random.new(seed)
   offers = random_market(edit rng)

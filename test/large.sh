@@ -27,6 +27,14 @@ test "$(grep -c '^HLSO .* per lb$' out)" = 6
 "$PROGRAM" buyers offers pond > out
 test "$(awk '/Buyer/ { sum += $1 } END { print sum }' out)" = 200000
 
+# Each offer that an animal fits gets its maximum, and the rows add up to the harvest.
+sed 's/$/ min 1 kg max 3 cartons/' offers > limited
+"$PROGRAM" harvest limited pond --kg 999999999 > out
+fitting=$(awk -F '[ /]' '$5 >= 14' offers | wc -l)
+test "$(grep -c '^ *3  *44.862 .*Buyer' out)" -eq "$fitting"
+left=$((999999999000 - fitting * 44862))
+test "$(awk '/left over/ { print $1 }' out | tr -d .)" = "$left"
+
 # With every other buyer listed, the rest are flagged.
 awk 'BEGIN { for (i = 1; i <= 20000; i += 2) printf "buyer Buyer %d\n", i }' >> farm.txt
 code=0
