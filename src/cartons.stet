@@ -9,9 +9,41 @@ fn shrimp_per_live_gram(offer: Offer) -> i128 {
   i128(shrimp_gram / whole) * offer.cut.cut_yield.units
 }
 
+// Whether so many live grams yield the shrimp that's in the cartons.
+pub spec fn fills(grams: Int, offer: Offer, cartons: Int) -> Bool {
+  grams * 1_000_000_000_000 * offer.cut.cut_yield.units
+    >= cartons * offer.packing.shrimp_in(offer.packing.carton())
+}
+
+spec fn is_too_many(offer: Offer, cartons: Int) -> Bool {
+  carton = offer.packing.carton()
+  offer.limits.maximum is some(limit) and cartons * carton.picograms() > limit.picograms(carton)
+}
+
+spec fn is_too_few(offer: Offer, cartons: Int) -> Bool {
+  carton = offer.packing.carton()
+  offer.limits.minimum is some(limit) and cartons * carton.picograms() < limit.picograms(carton)
+}
+
+pub spec fn is_within_limits(offer: Offer, cartons: Int) -> Bool {
+  not is_too_few(offer, cartons) and not is_too_many(offer, cartons)
+}
+
 // The most whole cartons that the maximum allows and so many live grams can fill, or 0 if that's
 // below the minimum.
 pub fn cartons_taken(offer: Offer, unsold_grams: i128) -> i128 {
+  require unsold_grams >= 0
+
+  claim result >= 0 and fills(unsold_grams, offer, result)
+  claim result == 0 or is_within_limits(offer, result)
+
+  // No larger amount would do.
+  claim every more: Int {
+    if more > result {
+      not (fills(unsold_grams, offer, more) and is_within_limits(offer, more))
+    }
+  }
+
   carton = offer.packing.carton()
   var cartons = unsold_grams * shrimp_per_live_gram(offer) / shrimp_per_carton(offer)
   if offer.limits.maximum is some(limit) {
@@ -27,6 +59,8 @@ pub fn cartons_taken(offer: Offer, unsold_grams: i128) -> i128 {
 
 // The live weight that fills the cartons, rounded up.
 pub fn grams_used(offer: Offer, cartons: i128) -> i128 {
+  claim fills(result, offer, cartons) and not fills(result - 1, offer, cartons)
+
   (cartons * shrimp_per_carton(offer)).div_round(shrimp_per_live_gram(offer), :ceiling) else never
 }
 
@@ -41,8 +75,19 @@ pub fn cents_paid(offer: Offer, price: Price, cartons: i128) -> i128 {
   ) else panic("a ranked price for a whole harvest fits")
 }
 
+// It's the cost of the cartons' shrimp, without their ice, to the nearest cent, with halves up.
+pub spec fn is_cost_of(cents: Int, offer: Offer, cost: Cost, cartons: Int) -> Bool {
+  exact = cartons * offer.packing.shrimp_in(offer.packing.carton()) * cost.units
+  cent = 1000 * shrimp_gram * 100
+  cent >= 2 * (cents * cent - exact) > -cent
+}
+
 // What it costs to process and ship the shrimp in the cartons, in the same unit.
 pub fn cents_spent(offer: Offer, cost: Cost, cartons: i128) -> i128 {
+  require cartons >= 0
+
+  claim is_cost_of(result, offer, cost, cartons)
+
   cent = 100  // in the units of a Cost
   (cartons * shrimp_per_carton(offer)).mul_div(
     cost.units,

@@ -76,8 +76,19 @@ pub fn Packing.carton(self) -> Lot {
   :carton(@pack else Pack { blocks: 1, quantity: 1, unit: :kg })
 }
 
+pub spec fn Limit.picograms(self, carton: Lot) -> Int {
+  match self {
+    :cartons(count) => count * carton.picograms()
+    :weight(count, unit) => count * picograms_in(unit)
+  }
+}
+
 // A limit in whole cartons. It has ice in it just when the carton does, so no glaze comes off.
 pub fn Limit.in_cartons(self, carton: Lot, rounding: Round) -> i128 {
+  spec excess = result * carton.picograms() - @picograms(carton)
+  claim if rounding is :floor { -carton.picograms() < excess <= 0 }
+  claim if rounding is :ceiling { 0 <= excess < carton.picograms() }
+
   match self {
     :cartons(count) => count
     :weight(count, unit) =>
@@ -87,6 +98,8 @@ pub fn Limit.in_cartons(self, carton: Lot, rounding: Round) -> i128 {
 
 // Compares exact weights, without working out that of many cartons, which may not fit in an i128.
 pub fn Limit.is_above(self, other: Limit, carton: Lot) -> Bool {
+  claim result == (@picograms(carton) > other.picograms(carton))
+
   if self is :weight(count, unit) and other is :weight(other_count, other_unit) {
     return i128(count) * unit.nanograms > i128(other_count) * other_unit.nanograms
   }
