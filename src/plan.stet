@@ -1,10 +1,13 @@
 // Plans the sale of a whole harvest.
-import ./cartons { cartons_taken, cents_paid, cents_spent, grams_used }
+import ./cartons {
+  cartons_taken, cents_paid, cents_spent, fills, grams_used, is_cost_of, is_within_limits,
+}
 import ./farm { Costs }
 import ./measures { Count, Grams, whole }
 import ./offer { Offer }
-import ./pond { Batch, Pond }
+import ./pond { Batch, Pond, parts_weighing }
 import ./ranking { Bid }
+import ./sample { how_many }
 
 // The money is in hundredths of the farm's currency.
 pub data Sale {
@@ -14,6 +17,21 @@ pub data Sale {
   batches: List<Batch>,  // the animals that fill the cartons
   paid: i128,
   cost: i128,
+}
+
+// The batches make the offer's grade, and are enough for its cartons.
+spec fn Sale.is_filled(self, parts_per_gram: Int) -> Bool {
+  @bid.entry.reading is :offer(offer)
+    and fills(@grams, offer, @cartons)
+    and @batches.sum(batch => batch.parts) == @grams * parts_per_gram
+    and every batch in @batches { @bid.sizing.fits(batch.weight) }
+}
+
+spec fn Sale.keeps_to_terms(self, costs: Costs) -> Bool {
+  @bid.entry.reading is :offer(offer)
+    and @cartons >= 1
+    and is_within_limits(offer, @cartons)
+    and is_cost_of(@cost, offer, costs.of_cut(offer.cut), @cartons)
 }
 
 // The weights are live grams.
@@ -31,6 +49,19 @@ fn serving_order(bids: [Bid], costs: Costs) -> List<Bid> {
 }
 
 fn serve(edit pond: Pond, bid: Bid, costs: Costs) -> Sale? {
+  claim pond.parts_per_gram == old pond.parts_per_gram
+  claim if result is none { pond == old pond }
+  claim if result is some(sale) {
+    sale.bid == bid and sale.is_filled(pond.parts_per_gram) and sale.keeps_to_terms(costs)
+  }
+
+  claim if result is some(sale) {
+    every weight: Grams {
+      parts_weighing(pond.batches, weight) + parts_weighing(sale.batches, weight)
+        == parts_weighing(old pond.batches, weight)
+    }
+  }
+
   offer = bid.offer()
   cartons = cartons_taken(offer, pond.grams_fitting(bid.sizing))
   if cartons == 0 { return none }
@@ -52,10 +83,38 @@ fn grams_fitting_none(take pond: Pond, bids: [Bid]) -> i128 {
 }
 
 pub fn Plan.new(bids: [Bid], costs: Costs, animals: [Grams], kilograms: Count) -> Plan {
+  // All the cartons can be filled at once: together, they use no more of the animals of any weight
+  // than those animals' share of the harvest.
+  claim every sale in result.sales { sale.is_filled(animals.sum(animal => animal.units)) }
+  claim every weight: Grams {
+    result.sales.sum(sale => parts_weighing(sale.batches, weight))
+      <= kilograms * 1000 * weight.units * how_many(animals, weight)
+  }
+
+  // No offer gets past its limits, in one sale or by being served twice.
+  claim every sale in result.sales { sale.keeps_to_terms(costs) }
+  claim every line: Int {
+    result.sales.count(sale => sale.bid.entry.line == line)
+      <= bids.count(bid => bid.entry.line == line)
+  }
+
+  claim every sale in result.sales { bids.has(sale.bid) }
+
   harvest = i128(kilograms) * 1000
   var pond = Pond(animals, harvest), sales = List<Sale>()
   fit_none = grams_fitting_none(pond, bids)
-  for bid in serving_order(bids, costs) {
+  queue = serving_order(bids, costs)
+  for at, bid in queue {
+    invariant every weight: Grams {
+      sales.sum(sale => parts_weighing(sale.batches, weight)) + parts_weighing(pond.batches, weight)
+        == harvest * weight.units * how_many(animals, weight)
+    }
+
+    invariant every line: Int {
+      sales.count(sale => sale.bid.entry.line == line)
+        <= queue[..at].count(served => served.entry.line == line)
+    }
+
     if serve(edit pond, bid, costs) is some(sale) { sales.push(sale) }
   }
 
