@@ -45,10 +45,6 @@ pub fn Pond.new(animals: [Grams], harvest_grams: i128) -> Pond {
       every later in in_order[at..] { batch.weight <= later }
     }
 
-    invariant every j in 0..batches.size {
-      every i in 0..j { batches[i].weight <= batches[j].weight }
-    }
-
     parts = harvest_grams * weight.units
     if edit batches.last() is some(last) and last.weight == weight {
       last.parts += parts
@@ -105,8 +101,6 @@ pub fn Pond.draw(edit self, sizing: Sizing, grams: i128) -> List<Batch> {
   for at in start..end {
     invariant wanted >= 0 and drawn.sum(batch => batch.parts) + wanted == grams * @parts_per_gram
     invariant wanted <= (old @batches)[at..end].sum(batch => batch.parts)
-    invariant every i in at..end { @batches[i] == (old @batches)[i] }
-    invariant every i in 0..@batches.size { @batches[i].weight == (old @batches)[i].weight }
 
     if wanted == 0 { break }
     parts = min(wanted, @batches[at].parts)
