@@ -1,7 +1,8 @@
 # Shrimp Grade Codes
 
 `shrimp` decodes buyers' shorthand such as `HLSO 21/25 6x1.8kg 10% glaze $9/kg`, restates each offer
-as a live weight per animal and a price per live kilogram, and shows which grades a pond fits.
+as a live weight per animal and a price per live kilogram, shows which grades a pond fits, and plans
+the sale of its harvest.
 
     stet build && cp tmp/main tmp/shrimp && PATH="$PWD/tmp:$PATH"
     cd examples
@@ -9,6 +10,7 @@ as a live weight per animal and a price per live kilogram, and shows which grade
     shrimp rank offers.txt               # best price per live kilogram first
     shrimp fit pond.txt --cut HLSO --packing '6x1.8kg 10% glaze'   # grades, and offer lines
     shrimp buyers offers.txt pond.txt    # the best offer that each animal fits
+    shrimp harvest offers.txt pond.txt --kg 5000   # cartons for each buyer, and what they clear
     echo 'HLSO 21/25 6x1.8kg 10% glaze' | shrimp decode
 
 It exits with 1 if an offer was flagged (as one in the example is), with 2 for a bad command line or
@@ -19,8 +21,8 @@ with 141.
 In all three, blank lines and lines that begin with `#` are skipped. A line ends with LF, CR, CR LF
 or any other of Unicode's line ends.
 
-**The farm file** has the cuts and their yields, the grades, currencies, abbreviations and buyers. It's
-`farm.txt` in the working folder, or `--farm FILE`. Start from [examples/farm.txt](examples/farm.txt),
+**The farm file** has the cuts and their yields and costs, the grades, currencies, abbreviations and buyers.
+It's `farm.txt` in the working folder, or `--farm FILE`. Start from [examples/farm.txt](examples/farm.txt),
 which explains each kind of line, and put in your own yields.
 
 **A sample** is the live weights of single animals in grams, any number to a line. Don't number the
@@ -37,7 +39,8 @@ ranking needs a price. The parts may come in any order, and in upper or lower ca
 | Count unit, right after the grade | `/kg`, `lb`, `pcs per lb`. If left out, the cut's usual unit |
 | Pack | `6x1.8kg`, in kg, g, lb or oz |
 | Glaze | `10% glaze`, `glaze 10%`, `no glaze` |
-| Whether the pack and price include the ice | `gross weight` (assumed) or `net weight` |
+| Limits | `min 50 cartons`, `max 2000 kg`. A whole number of kg, g, lb, oz or, with a pack, cartons |
+| Whether the pack, limits and price include the ice | `gross weight` (assumed) or `net weight` |
 | Whether pieces are counted with their ice | `real count` (without, and assumed) or `frozen count` |
 | Price | `USD 9/kg`, `78 EUR per carton`, or `@ 9/kg` in the farm's currency. Per kg, g, lb, oz, block, bag or carton |
 
@@ -53,9 +56,26 @@ A name can't have `:` or `=`, or be listed twice.
 
 - If you list none, the program has to guess. It flags some real names, such as `Oz Seafoods:`, and
   takes a word that it doesn't know for part of a name. So `Acme libras:` and `Acme GBP:` lose their
-  unit or currency, with no flag.
+  unit or currency, with no flag, and `Acme 50 cartons max:` loses its limit.
 - A buyer's name can't begin with `#`. `#1 Seafoods: HLSO 21/25` is a comment, and is skipped with no
   flag.
+
+## Planning a harvest
+`harvest OFFERS [SAMPLE] --kg N` sells N live kilograms, a whole number from 1 to 999999999. Each sampled
+animal stands for its share of them by weight, and a share may be split among offers.
+
+Each ranked offer is served once, highest margin first, and ties keep the ranking's order. The margin
+is the live price that `rank` shows, less the cut's cost times its yield, and one of 0 or less is
+skipped. An offer takes the most whole cartons that its maximum allows and the unsold shrimp that fit it
+can fill, lightest animals first, or nothing if that's below its minimum. With no pack, it takes whole
+kilograms.
+
+**Another plan may earn more,** since an offer may take shrimp that a later one needed. Limits and
+costs change no figure in `rank`, `fit` or `buyers`.
+
+`paid` is the offer's own price for its cartons, and `cost` is that of their shrimp without ice. Both are
+in the farm's currency, to two decimals with halves up, and `net` is their difference. `(fit none)` is
+the share that fits no ranked offer, and `(left over)` is the rest of what's unsold.
 
 ## What's proved
 The proofs begin once the files have been read into offers, grades and weights, and end before the
@@ -81,13 +101,19 @@ results are put into words.
   price is always ranked. Telling an offer from a blank line or a comment is only tested.
 - **`decode` passes just the offers that `rank` ranks, and those that lack only a price.** Its
   `FLAGGED` rows, and turning that verdict into an exit code, are only tested.
+- **A plan never promises shrimp that the pond doesn't have.** All its cartons can be filled at once,
+  from animals that fit their offers, using no more of any weight of animal than its share of the harvest.
+- **A plan gives each offer nothing, or one amount within its limits.** Its cost is that of the shrimp
+  alone, to the nearest cent, and a limit by weight has ice in it just when the pack does.
+- **Given the live grams that fit it, an offer takes the most cartons that it can.** The serving order,
+  taking the lightest first, finding a cut's cost, `paid` and the table's last three rows are only tested.
 
 **Checked on every run:** each offer line that's written reads back as the same offer.
 
 **Only tested:** reading the three files and the command line, passing them to the proved code, and
-wording the results. Each built-in spelling of a unit, a lot and the glaze has a test. What all four
+wording the results. Each built-in spelling of a unit, a lot and the glaze has a test. What all five
 commands print, apart from spacing, is compared with a plain model (src/market.tests) on random
-offers, grades and samples. That model has no aliases, terms or unreadable lines, which are tested by
+offers, limits, grades and samples. That model has no aliases, terms or unreadable lines, which are tested by
 example. Random files and offers also test that no line is lost to the way that it ends, no part of an
 offer to a colon, and no minus sign to being taken for a dash. They test too that just the listed names
 are passed over, and which points flag an offer or stop a sample. It isn't proved that the program never

@@ -20,7 +20,7 @@ pub data Pack { blocks: Count, quantity: Quantity, unit: WeightUnit }
 pub data Packing {
   pack: Pack? = none,
   glaze: Glaze = 0,
-  weighed: Basis = :glazed,    // for the pack and the price
+  weighed: Basis = :glazed,    // for the pack, the limits and the price
   counted: Basis = :deglazed,  // for the grade
   terms: List<Term> = [],
 }
