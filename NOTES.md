@@ -1,7 +1,9 @@
 # Notes
 
 ## Open questions for the owner
-None.
+- Should an offer get its whole pallets when they come to less than its minimum? The pallet ticket
+  rounds down after the minimum is checked, so `min 121 cartons pallet 40 cartons` would get 120 of 122.
+  That breaks rule 10, so for now such an offer gets nothing.
 
 ## Rules that must always hold
 1. Glaze never counts as shrimp weight, in a price, a size, a limit or a cost.
@@ -19,6 +21,8 @@ None.
 9. A harvest plan never promises shrimp that the pond doesn't have: all its cartons can be filled at
    once, from animals that fit their offers, with no gram used twice.
 10. A plan gives each offer nothing, or an amount within its limits.
+11. An offer that names a pallet is never promised part of one.
+12. A pallet changes no figure in `rank`, `fit` or `buyers`.
 
 ## Other rules that a user would notice
 - A count unit is unknown if neither the line nor the cut has one, or if the line names one that isn't
@@ -34,11 +38,12 @@ None.
   Its offer lines always state the count unit, and have no price. If one of the farm's names would
   make a line read back differently, as one with a control character does, the command stops.
 - `buyers` gives an animal to the best-paying offer that it fits, and assumes that a buyer takes any
-  amount, whatever its limits.
+  amount, whatever its limits or its pallet.
 - Offers whose live prices agree to four decimals keep the order of their lines. Only `harvest` deducts
   anything for processing or freight.
 - A minimum and a maximum are compared by their exact weights. Limits that no whole number of cartons
-  meets, as in `10x2kg min 101 kg max 119 kg`, aren't flagged, and the offer takes nothing.
+  meets, as in `10x2kg min 101 kg max 119 kg`, aren't flagged, and the offer takes nothing. The same goes
+  for limits that no whole number of pallets meets, as in `max 30 cartons pallet 40 cartons`.
 - Cartons can be filled only if the unsold shrimp cover their live weight after it's rounded up to a gram.
 - An offer with no pack takes whole kilograms that include the ice, unless it says `net weight`.
 - A margin starts from the rounded live price, and `paid` from the offer's own. So a `net` can be below
@@ -59,11 +64,12 @@ None.
   - a word that could change the figures: `%`, `percent`, `pct`, `glaze`, `glazed`, `glazing`,
     `deglazed`, `net`, `nett`, `weight`, `count`, `per`, a weight unit (`lb` or `pounds`), a currency
     of the farm's, any currency sign, `dollars` or `euros`. Forms such as `㎏` and `％` count too.
-  - `min` or `max` with a number as its next word. `Max Foods 2:` is a name.
+  - `min`, `max` or `pallet` with a number as its next word. `Max Foods 2:` is a name.
   - a slash that isn't between two initials (`A/S`) or two numbers.
   - brackets at its end. `Acme (Thailand) Ltd:` is a name.
   - both a cut and a grade, or one of them and no unknown word. `1/7:` is a grade, but `1/7/2027:` is
-    a date. `min`, `max` and `cartons` are known words, so `PD Max:` isn't a name.
+    a date. `min`, `max`, `cartons` and `pallet` are known words, so `PD Max:` and `PD Pallet:` aren't
+    names.
 - A dash separates parts, as in `HLSO - $9/kg` and `HLSO-$9/kg`. But one that touches only the price,
   as in `HLSO -$9/kg`, is a minus sign, and flags the offer.
 - A number with a comma in it is refused. Numbers are below a billion, with up to 2 decimals in a
