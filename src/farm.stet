@@ -9,7 +9,7 @@ import ./words { BadLine, Unreadable, Words, content_lines, is_number, split }
 const built_in = Set.of(
   split(
     "g kg kgs oz lb lbs per pcs pieces ct count u x × % glaze glazed no net gross weight frozen real"
-      + " block bag carton cartons min max @ / - , ; : ( )"
+      + " block bag carton cartons min max pallet @ / - , ; : ( )"
   )
 )
 

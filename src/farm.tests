@@ -67,7 +67,7 @@ test "a cut's unit is read as it's written, and is that of its grades" {
 
 test "no word that an offer is read by can be redefined" {
   words = "g kg kgs oz lb lbs per pcs pieces ct count u x × % glaze glazed no net gross weight"
-    + " frozen real block bag carton cartons min max @ / - , ; : ( ) 10"
+    + " frozen real block bag carton cartons min max pallet @ / - , ; : ( ) 10"
   for word in words.words() {
     expect refusal("term {word} = other") == "\"{word}\" is built in, and can't be redefined"
   }

@@ -409,6 +409,45 @@ test "--packing refuses limits" with scenarios {
   })
 }
 
+test "decode ends the amount with the pallet" with scenarios {
+  input = """
+    HOSO 30/40 10x2kg $6/kg pallet 40 cartons
+    HOSO 30/40 pallet 1 carton 10x2kg $6/kg max 2000 kg
+    """
+  stdout = """
+    Line 1: HOSO 30/40 10x2kg $6/kg pallet 40 cartons
+      cut          head on, shell on (100% of the live weight)
+      size         30 to 40 pieces per kilogram
+      packing      10 blocks of 2 kg, with 20 kg of shrimp in all
+      glaze        none
+      amount       in pallets of 40 cartons
+      price        USD 6 per kg
+      live price   USD 6.0000 per kg
+      live weight  25.000 to 33.334 g per animal
+
+    Line 2: HOSO 30/40 pallet 1 carton 10x2kg $6/kg max 2000 kg
+      cut          head on, shell on (100% of the live weight)
+      size         30 to 40 pieces per kilogram
+      packing      10 blocks of 2 kg, with 20 kg of shrimp in all
+      glaze        none
+      amount       at most 2000 kg, in pallets of 1 carton
+      price        USD 6 per kg
+      live price   USD 6.0000 per kg
+      live weight  25.000 to 33.334 g per animal
+
+    """
+  with_tool(() => {
+    expect run_command("decode", input: input) == CommandResult { stdout }
+  })
+}
+
+test "--packing refuses a pallet" with scenarios {
+  with_tool(() => {
+    expect run_command("fit --packing '6x1.8kg pallet 40 cartons'", input: "30 31")
+      == refused("--packing: the pallet isn't part of the packing")
+  })
+}
+
 const costless_farm = """
   currency USD
   currency EUR = 1.08

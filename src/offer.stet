@@ -33,7 +33,11 @@ pub data Price { amount: Amount, currency: Currency, lot: Lot }
 // The least or the most that a buyer takes. A weight is on the same basis as the pack's.
 pub type Limit = cartons(Count) | weight(Count, WeightUnit)
 
-pub data Limits { minimum: Limit? = none, maximum: Limit? = none }
+pub data Limits {
+  minimum: Limit? = none,
+  maximum: Limit? = none,
+  pallet: Count? = none,  // the cartons on a pallet, if the buyer collects only full ones
+}
 
 pub data Offer {
   cut: Cut,

@@ -105,10 +105,14 @@ fn glaze_in_words(packing: Packing) -> Text {
 }
 
 fn limits_in_words(limits: Limits) -> Text? {
-  var halves = List<Text>()
-  if limits.minimum is some(limit) { halves.push("at least {limit_in_words(limit)}") }
-  if limits.maximum is some(limit) { halves.push("at most {limit_in_words(limit)}") }
-  if halves.is_empty() { none } else { halves.join(", ") }
+  var phrases = List<Text>()
+  if limits.minimum is some(limit) { phrases.push("at least {limit_in_words(limit)}") }
+  if limits.maximum is some(limit) { phrases.push("at most {limit_in_words(limit)}") }
+  if limits.pallet is some(size) {
+    phrases.push("in pallets of {limit_in_words(:cartons(size))}")
+  }
+
+  if phrases.is_empty() { none } else { phrases.join(", ") }
 }
 
 fn limit_in_words(limit: Limit) -> Text {

@@ -1,7 +1,7 @@
 // Reads an offer line, whose parts may come in any order. A word that isn't understood refuses the
 // whole line, since it might have changed the size or the price.
 import ./farm { Farm }
-import ./measures { Amount, CountUnit, Glaze, Money, Quantity, Thousandths, WeightUnit }
+import ./measures { Amount, Count, CountUnit, Glaze, Money, Quantity, Thousandths, WeightUnit }
 import ./offer { Currency, Cut, Limit, Limits, Lot, Offer, Pack, Packing, Price }
 import ./sizing { Grade }
 import ./words { Unreadable, Words, after_minus_signs, is_number }
@@ -17,6 +17,7 @@ table Part | title: Str {
   price    | "the price"
   minimum  | "the minimum"
   maximum  | "the maximum"
+  pallet   | "the pallet"
 }
 
 // A price as it's written. The pack that it refers to may come later in the line.
@@ -78,6 +79,10 @@ fn check_limits(limits: Limits, packing: Packing) {
     fail Unreadable { reason: "a limit in cartons needs a pack" }
   }
 
+  if limits.pallet is not none and packing.pack is none {
+    fail Unreadable { reason: "a pallet needs a pack" }
+  }
+
   (some(minimum), some(maximum)) = (limits.minimum, limits.maximum) else return
   if minimum.is_above(maximum, packing.carton()) {
     fail Unreadable { reason: "the minimum is above the maximum" }
@@ -87,7 +92,7 @@ fn check_limits(limits: Limits, packing: Packing) {
 // Reads just the packing of an offer, such as `6x1.8kg 10% glaze`.
 pub fn read_packing(farm: Farm, text: Str) -> Packing {
   draft = read_parts(farm, text)
-  if draft.given.first_where(part => part is :cut | :grade | :price | :minimum | :maximum)
+  if draft.given.first_where(part => part is :cut | :grade | :price | :minimum | :maximum | :pallet)
       is some(extra) {
     fail Unreadable { reason: "{extra.title} isn't part of the packing" }
   }
@@ -162,6 +167,10 @@ fn Draft.read_part(edit self, farm: Farm, edit line: Words) -> Part {
     ("max", _) => {
       @limits.maximum = read_limit(edit line)
       :maximum
+    }
+    ("pallet", _) => {
+      @limits.pallet = read_pallet(edit line)
+      :pallet
     }
     ("no", "glaze") | ("glaze" | "glazed", _) | (_, "%") => {
       @packing.glaze = read_glaze(edit line)
@@ -242,6 +251,14 @@ fn read_limit(edit line: Words) -> Limit {
   unit = weight_unit(line.peek()) else fail line.expected("the limit's cartons, kg, g, lb or oz")
   line.skip()
   :weight(count, unit)
+}
+
+// Reads `pallet 40 cartons`.
+fn read_pallet(edit line: Words) -> Count {
+  line.skip()
+  count = line.read_count()
+  if not line.eat(["carton", "cartons"]) { fail line.expected("the pallet's cartons") }
+  count
 }
 
 // Reads `10% glaze`, `glaze 10%` or `no glaze`.

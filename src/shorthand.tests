@@ -252,3 +252,31 @@ test "a minimum and a maximum are compared by their exact weights" {
     expect refusal("{line} {limits}") == "the minimum is above the maximum"
   }
 }
+
+test "a pallet is a whole number of cartons, anywhere in the line" {
+  (text, pallet) = each(
+    ("pallet 1 carton", 1),
+    ("pallet 40 carton", 40),
+    ("PALLET 48 MC", 48),
+    ("Pallet999999999cartons", 999_999_999),
+  )
+  parts = ["HLSO", "21/25", "6x2kg", "10% glaze", "9 USD/carton"]
+  at = each(0..=parts.size)
+  expect decoded("{parts[..at].join(" ")} {text} {parts[at..].join(" ")}")
+    == Offer { ..decoded(parts.join(" ")), limits: Limits { pallet: Count(pallet) } }
+}
+
+test "a doubtful pallet is refused, with the reason" {
+  line = "HLSO 21/25 6x2kg pallet"
+  for number in ["", "0", "-5", "1.5", "2.000", "2,000", "1000000000", "of 40"] {
+    expect refusal("{line} {number} cartons").starts_with("expected a whole number from 1")
+  }
+
+  for unit in ["", "kg", "lb", "block", "000 cartons", "% glaze", "x2kg"] {
+    expect refusal("{line} 800 {unit}").starts_with("expected the pallet's cartons, but found")
+  }
+
+  expect refusal("{line} 40 cartons pallet {each(40, 20)} cartons") == "the pallet is given twice"
+  expect refusal("HLSO 21/25 pallet 40 cartons {each("", "min 5 kg max 9 kg")}")
+    == "a pallet needs a pack"
+}
