@@ -35,7 +35,7 @@ fn plainly(farm: Farm, word: Text) -> List<Text> {
 // Without a number after it, the word may be part of a name, as in Max Foods.
 fn has_limit(head: [Text]) -> Bool {
   for index in 1..head.size {
-    if head[index - 1] is "min" | "max" and is_number(head[index]) { return true }
+    if head[index - 1] is "min" | "max" | "pallet" and is_number(head[index]) { return true }
   }
 
   false

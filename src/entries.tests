@@ -67,6 +67,23 @@ test "a limit before the colon isn't taken for a name, but Max and Min are" {
   }
 }
 
+test "a pallet before the colon isn't taken for a name, but Pallet Foods is" {
+  line = "HLSO 21/25 6x2kg"
+  expect reading_of("pallet 40 cartons: {line}") == reading_of("{line} pallet 40 cartons")
+  for head in [
+    "Acme pallet 40 cartons",
+    "Acme PALLET40",
+    "Acme pallet 8 t",
+    "Acme ｐａｌｌｅｔ ４０",
+  ] {
+    expect reading_of("{head}: {line}") is :unreadable(_)
+  }
+
+  for name in ["Pallet", "Pallet Foods 2", "2 Pallet", "Europallet 5"] {
+    expect reading_of("{name}: {line}") == reading_of(line)
+  }
+}
+
 test "a grade before the colon isn't taken for a name" {
   expect reading_of("21/25: HLSO $9/kg") == reading_of("HLSO 21/25 $9/kg")
   expect reading_of("21/25: HLSO 26/30 $9/kg") == :unreadable("the grade is given twice")

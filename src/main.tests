@@ -441,6 +441,33 @@ test "decode ends the amount with the pallet" with scenarios {
   })
 }
 
+test "a pallet that can't be used flags its offer" with scenarios {
+  input = """
+    Pallet Foods: HOSO 30/40 10x2kg $6/kg
+    HOSO 30/40 10x2kg $7/kg pallet 40 cartons
+    HOSO 30/40 $8/kg pallet 40 cartons
+    HOSO 30/40 10x2kg $8/kg pallet 40 cartons pallet 40 cartons
+    Acme pallet 40 cartons: HOSO 30/40 10x2kg $8/kg
+    """
+  stdout = """
+    Rank  USD/live kg  Live weight         Line  Offer
+       1       7.0000  25.000 to 33.334 g     2  HOSO 30/40 10x2kg $7/kg pallet 40 cartons
+       2       6.0000  25.000 to 33.334 g     1  Pallet Foods: HOSO 30/40 10x2kg $6/kg
+
+    FLAGGED, and left out of the ranking:
+      Line 3: HOSO 30/40 $8/kg pallet 40 cartons
+        a pallet needs a pack
+      Line 4: HOSO 30/40 10x2kg $8/kg pallet 40 cartons pallet 40 cartons
+        the pallet is given twice
+      Line 5: Acme pallet 40 cartons: HOSO 30/40 10x2kg $8/kg
+        can't tell what "acme" means here
+
+    """
+  with_tool(() => {
+    expect run_command("rank", input: input) == CommandResult { exit_code: 1, stdout }
+  })
+}
+
 test "--packing refuses a pallet" with scenarios {
   with_tool(() => {
     expect run_command("fit --packing '6x1.8kg pallet 40 cartons'", input: "30 31")
