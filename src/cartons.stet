@@ -29,8 +29,12 @@ pub spec fn is_within_limits(offer: Offer, cartons: Int) -> Bool {
   not is_too_few(offer, cartons) and not is_too_many(offer, cartons)
 }
 
-// The most whole cartons that the maximum allows and so many live grams can fill, or 0 if that's
-// below the minimum.
+pub spec fn has_no_part_pallet(offer: Offer, cartons: Int) -> Bool {
+  offer.limits.pallet is not some(pallet) or cartons % pallet == 0
+}
+
+// The most whole cartons, or whole pallets of them, that the maximum allows and so many live grams
+// can fill, or 0 if that's below the minimum.
 pub fn cartons_taken(offer: Offer, unsold_grams: i128) -> i128 {
   require unsold_grams >= 0
 
@@ -39,7 +43,7 @@ pub fn cartons_taken(offer: Offer, unsold_grams: i128) -> i128 {
 
   // No larger amount would do.
   claim every more: Int {
-    if more > result {
+    if more > result and has_no_part_pallet(offer, more) {
       not (fills(unsold_grams, offer, more) and is_within_limits(offer, more))
     }
   }
@@ -50,6 +54,8 @@ pub fn cartons_taken(offer: Offer, unsold_grams: i128) -> i128 {
     cartons = min(cartons, limit.in_cartons(carton, :floor))
   }
 
+  // This comes before the minimum is checked, since rounding down may fall short of it.
+  if offer.limits.pallet is some(pallet) { cartons -= cartons % pallet }
   if offer.limits.minimum is some(limit) and cartons < limit.in_cartons(carton, :ceiling) {
     return 0
   }

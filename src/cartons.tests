@@ -26,6 +26,23 @@ test "an offer takes nothing short of its minimum" {
   expect cartons_taken(headless("10x2kg min 101 kg max 119 kg"), plenty) == 0
 }
 
+test "an offer with a pallet takes only full ones" {
+  palleted = headless("13x1kg pallet 40 cartons")
+  expect cartons_taken(palleted, 799_999) == 0 and cartons_taken(palleted, 800_000) == 40
+  expect cartons_taken(palleted, 2_440_000) == 120
+}
+
+test "a maximum is rounded down to full pallets" {
+  expect cartons_taken(headless("13x1kg pallet 40 cartons max 119 cartons"), plenty) == 80
+  expect cartons_taken(headless("13x1kg pallet 40 cartons max 519 kg"), plenty) == 0
+}
+
+test "full pallets have to reach the minimum by themselves" {
+  limited = headless("13x1kg pallet 40 cartons min {each("121 cartons", "1561 kg")}")
+  expect cartons_taken(limited, 2_440_000) == 0 and cartons_taken(limited, 3_200_000) == 160
+  expect cartons_taken(headless("13x1kg pallet 40 cartons min 120 cartons"), 2_440_000) == 120
+}
+
 fn paid(parts: Str, cartons: Int) -> i128 {
   priced = headless(parts)
   cents_paid(priced, priced.price else panic("it has a price"), cartons)

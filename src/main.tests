@@ -591,6 +591,71 @@ test "harvest gives nothing short of a minimum, and sells the lightest animals f
   })
 }
 
+test "harvest rounds down to full pallets, and pays and costs just those" with scenarios {
+  offers = """
+    Harbor Foods: HLSO 21/25 6x1.8kg 10% glaze $9.00/kg max 100 cartons
+    Marisco Sur: HOSO 30/40 10x2kg EUR 5.70/kg pallet 40 cartons
+    Gulf Trading: HLSO 26/30 10x4lb $3.90/lb
+    """
+  stdout = """
+    Cartons   Live kg  USD paid  USD cost   USD net  Offer
+        100  1495.385   9720.00    777.60   8942.40  Harbor Foods: HLSO 21/25 6x1.8kg 10% glaze $9.00/kg max 100 cartons
+        120  2400.000  14774.40    720.00  14054.40  Marisco Sur: HOSO 30/40 10x2kg EUR 5.70/kg pallet 40 cartons
+         15   418.701   2340.00    217.72   2122.28  Gulf Trading: HLSO 26/30 10x4lb $3.90/lb
+               81.894                                (left over)
+              604.020                                (fit none)
+             5000.000  26834.40   1715.32  25119.08  (whole harvest)
+
+    """
+  with_market(costed_farm, offers, () => {
+    weights = "24.6 27.1 28.3 29.0 25.8 31.2 26.4 30.1 22.9 28.8"
+      + " 27.9 33.5 29.7 25.0 26.9 35.4 28.1 23.7 30.6 7.2"
+    write_file("pond.txt", weights)
+    expect run_command("harvest offers.txt pond.txt --kg 5000") == CommandResult { stdout }
+  })
+}
+
+test "an offer that doesn't reach a pallet has no row, and later offers get what a pallet leaves"
+    with scenarios {
+  offers = """
+    HOSO 30/40 10x2kg $7/kg pallet 51 cartons
+    pallet 12 cartons HOSO 30/40 10x2kg $6/kg
+    HOSO 30/40 $5/kg
+    """
+  stdout = """
+    Cartons   Live kg  USD paid  USD cost  USD net  Offer
+         48   960.000   5760.00    288.00  5472.00  pallet 12 cartons HOSO 30/40 10x2kg $6/kg
+          -    40.000    200.00     12.00   188.00  HOSO 30/40 $5/kg
+             1000.000   5960.00    300.00  5660.00  (whole harvest)
+
+    """
+  with_market(costed_farm, offers, () => {
+    write_file("pond.txt", "30 31\n")
+    expect run_command("harvest offers.txt pond.txt --kg 1000") == CommandResult { stdout }
+  })
+}
+
+test "harvest rounds down to pallets after it applies the maximum" with scenarios {
+  offers = """
+    HLSO 21/25 10x1kg 20% glaze $9/kg max 1000 kg PALLET 48 MC
+    HOSO 30/40 10x2kg $6/kg pallet 20 cartons max 40 cartons
+    HOSO 30/40 10x1kg $5/kg pallet 1 carton
+    """
+  stdout = """
+    Cartons   Live kg  USD paid  USD cost   USD net  Offer
+         96  1181.539   8640.00    614.40   8025.60  HLSO 21/25 10x1kg 20% glaze $9/kg max 1000 kg PALLET 48 MC
+         40   800.000   4800.00    240.00   4560.00  HOSO 30/40 10x2kg $6/kg pallet 20 cartons max 40 cartons
+        101  1010.000   5050.00    303.00   4747.00  HOSO 30/40 10x1kg $5/kg pallet 1 carton
+                8.461                                (left over)
+             3000.000  18490.00   1157.40  17332.60  (whole harvest)
+
+    """
+  with_market(costed_farm + "alias MC = carton", offers, () => {
+    write_file("pond.txt", "30 31 32\n")
+    expect run_command("harvest offers.txt pond.txt --kg 3000") == CommandResult { stdout }
+  })
+}
+
 test "harvest needs its kilograms, as a whole number" with scenarios {
   option =
     each("", "--kg", "--kg 5.000", "--kg 5,000", "--kg 5e3", "--kg 0", "--kg -5", "--kg 1000000000")
@@ -635,6 +700,17 @@ test "a plan may sell nothing, and leaves out a row that comes to 0" with scenar
     total = "1.000 0.00 0.00 0.00 (whole harvest)"
     expect planned("", "30", 1) == ["1.000 (fit none)", total]
     expect planned("HOSO 30/40 $0.29/kg", "30 0.001", 1) == ["1.000 (left over)", total]
+  })
+}
+
+test "an offer whose full pallets fall short of its minimum leaves its shrimp to the next"
+    with scenarios {
+  offers = "HOSO 30/40 10x2kg $7/kg min 121 cartons pallet 40 cartons\nHOSO 30/40 10x2kg $6/kg"
+  with_tool(() => {
+    expect planned(offers, "30", 2440) == [
+      "122 2440.000 14640.00 732.00 13908.00 HOSO 30/40 10x2kg $6/kg",
+      "2440.000 14640.00 732.00 13908.00 (whole harvest)",
+    ]
   })
 }
 
