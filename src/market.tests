@@ -37,7 +37,7 @@ data Quote { cents: Int, is_in_euros: Bool, by: PricedBy }
 
 // With no unit, it's a number of cartons.
 data Bound { number: Int, unit: Unit? }
-data Bounds { least: Bound?, most: Bound? }
+data Bounds { least: Bound?, most: Bound?, pallet: Int? }
 
 data Posting { line: Int, text: Text, goods: Goods, quote: Quote?, bounds: Bounds }
 
@@ -129,13 +129,20 @@ fn random_bound(edit rng: Rng, carton: Carton) -> Bound? {
   Bound { number: rng.between(1, largest), unit: pick(edit rng, units) }
 }
 
+fn random_pallet(edit rng: Rng, carton: Carton) -> Int? {
+  if not carton.is_stated or rng.chance(0.6) { return none }
+  largest = pick(edit rng, [3, 50, 50, 999_999_999])
+  rng.between(1, largest)
+}
+
 fn random_bounds(edit rng: Rng, carton: Carton) -> Bounds {
+  pallet = random_pallet(edit rng, carton)
   (least, most) = (random_bound(edit rng, carton), random_bound(edit rng, carton))
   if least is some(low) and most is some(high) and low.weight(carton) > high.weight(carton) {
-    return Bounds { least: most, most: least }
+    return Bounds { least: most, most: least, pallet }
   }
 
-  Bounds { least, most }
+  Bounds { least, most, pallet }
 }
 
 fn Bound.spelled(self, edit rng: Rng) -> Text {
@@ -199,6 +206,10 @@ fn offer_parts(edit rng: Rng, goods: Goods, quote: Quote?, bounds: Bounds) -> Li
   if quote is some(price) { parts.push(price.spelled(edit rng)) }
   if bounds.least is some(bound) { parts.push("min {bound.spelled(edit rng)}") }
   if bounds.most is some(bound) { parts.push("max {bound.spelled(edit rng)}") }
+  if bounds.pallet is some(number) {
+    parts.push("pallet {number} {pick(edit rng, ["carton", "cartons"])}")
+  }
+
   rng.shuffle(edit parts)
   parts
 }
@@ -350,6 +361,15 @@ fn Posting.decoded(self) -> List<Text> {
     (none, none) => {}
   }
 
+  if @bounds.pallet is some(number) {
+    pallets = "in pallets of {number} carton{if number == 1 { "" } else { "s" }}"
+    if @bounds.least is none and @bounds.most is none {
+      lines.push("amount {pallets}")
+    } else {
+      lines[lines.size - 1] += ", {pallets}"
+    }
+  }
+
   if @quote is some(quote) {
     lot = match quote.by {
       :weight(unit) => unit.name
@@ -480,11 +500,13 @@ fn Goods.live_grams(self, cartons: i128) -> i128 {
 fn Carton.weight(self, cartons: i128) -> i128 { cartons * @blocks * @tenths * @unit.nanograms }
 
 // Finds the most cartons by trial, where the program divides. There are `top / bottom` grams.
+// They're added in whole pallets, where the program rounds down.
 fn Posting.cartons(self, top: i128, bottom: Int) -> i128 {
   carton = @goods.carton
   var cartons = i128(0)
   for bit in reverse 0..56 {
-    more = cartons + (1 << bit)
+    more = cartons + (i128(1) << bit) * (@bounds.pallet else 1)
+    if more >= 1 << 56 { continue }  // No harvest fills so many, and their weight could overflow.
     is_allowed = @bounds.most is not some(most) or carton.weight(more) <= most.weight(carton)
     if is_allowed and @goods.live_grams(more) * bottom <= top { cartons = more }
   }
