@@ -40,6 +40,7 @@ pub fn cartons_taken(offer: Offer, unsold_grams: i128) -> i128 {
 
   claim result >= 0 and fills(unsold_grams, offer, result)
   claim result == 0 or is_within_limits(offer, result)
+  claim has_no_part_pallet(offer, result)
 
   // No larger amount would do.
   claim every more: Int {
@@ -55,7 +56,14 @@ pub fn cartons_taken(offer: Offer, unsold_grams: i128) -> i128 {
   }
 
   // This comes before the minimum is checked, since rounding down may fall short of it.
-  if offer.limits.pallet is some(pallet) { cartons -= cartons % pallet }
+  if offer.limits.pallet is some(pallet) {
+    prove every more: Int {
+      if more % pallet == 0 and more > cartons - cartons % pallet { more > cartons }
+    }
+
+    cartons -= cartons % pallet
+  }
+
   if offer.limits.minimum is some(limit) and cartons < limit.in_cartons(carton, :ceiling) {
     return 0
   }

@@ -1,6 +1,7 @@
 // Plans the sale of a whole harvest.
 import ./cartons {
-  cartons_taken, cents_paid, cents_spent, fills, grams_used, is_cost_of, is_within_limits,
+  cartons_taken, cents_paid, cents_spent, fills, grams_used, has_no_part_pallet, is_cost_of,
+  is_within_limits,
 }
 import ./farm { Costs }
 import ./measures { Count, Grams, whole }
@@ -31,6 +32,7 @@ spec fn Sale.keeps_to_terms(self, costs: Costs) -> Bool {
   @bid.entry.reading is :offer(offer)
     and @cartons >= 1
     and is_within_limits(offer, @cartons)
+    and has_no_part_pallet(offer, @cartons)
     and is_cost_of(@cost, offer, costs.of_cut(offer.cut), @cartons)
 }
 
@@ -91,7 +93,7 @@ pub fn Plan.new(bids: [Bid], costs: Costs, animals: [Grams], kilograms: Count) -
       <= kilograms * 1000 * weight.units * how_many(animals, weight)
   }
 
-  // No offer gets past its limits, in one sale or by being served twice.
+  // No offer gets past its limits, in one sale or by being served twice, or gets part of a pallet.
   claim every sale in result.sales { sale.keeps_to_terms(costs) }
   claim every line: Int {
     result.sales.count(sale => sale.bid.entry.line == line)

@@ -1,7 +1,7 @@
 // Puts offers in order of what they pay per live kilogram.
 import ./entries { Entry, is_in_line_order }
-import ./measures { Money }
-import ./offer { Offer }
+import ./measures { Count, Money }
+import ./offer { Limits, Offer, Price }
 import ./sizing { Sizing }
 
 // An offer that can be compared with others.
@@ -53,6 +53,13 @@ fn judge(entry: Entry) -> Verdict {
   live_price =
     offer.per_live_kilogram(price) else return :flagged(LeftOut { entry, flag: :price_too_large })
   :ranked(Bid { entry, sizing, live_price })
+}
+
+// An offer's pallet doesn't change the figures that it's ranked and matched by.
+pub proof fn pallet_is_ignored(offer: Offer, pallet: Count?, price: Price) {
+  spec palleted = Offer { ..offer, limits: Limits { ..offer.limits, pallet } }
+  claim palleted.sizing() == offer.sizing()
+  claim palleted.per_live_kilogram(price) == offer.per_live_kilogram(price)
 }
 
 // The best price comes first, and the earlier line wins a tie.
