@@ -751,6 +751,8 @@ test "there may be more cartons than fit in 64 bits" with scenarios {
   with_tool(() => {
     expect planned("HOSO 30/40 1x0.001g 99.99% glaze $1/carton", "30", 999_999_999)[0]
       .starts_with("9999999990000000000 999999999.000 9999999990000000000.00 299999999.70 ")
+    palleted = "HOSO 30/40 1x0.001g 99.99% glaze $1/carton pallet 999999998 cartons"
+    expect planned(palleted, "30", 999_999_999)[0].starts_with("9999999989999999980 ")
   })
 }
 

@@ -35,6 +35,13 @@ test "$(grep -c '^ *3  *44.862 .*Buyer' out)" -eq "$fitting"
 left=$((999999999000 - fitting * 44862))
 test "$(awk '/left over/ { print $1 }' out | tr -d .)" = "$left"
 
+# In pallets of 2, each gets a carton less.
+sed 's/$/ pallet 2 cartons/' limited > palleted
+"$PROGRAM" harvest palleted pond --kg 999999999 > out
+test "$(grep -c '^ *2  *29.908 .*Buyer' out)" -eq "$fitting"
+left=$((999999999000 - fitting * 29908))
+test "$(awk '/left over/ { print $1 }' out | tr -d .)" = "$left"
+
 # With every other buyer listed, the rest are flagged.
 awk 'BEGIN { for (i = 1; i <= 20000; i += 2) printf "buyer Buyer %d\n", i }' >> farm.txt
 code=0
