@@ -40,6 +40,7 @@ ranking needs a price. The parts may come in any order, and in upper or lower ca
 | Pack | `6x1.8kg`, in kg, g, lb or oz |
 | Glaze | `10% glaze`, `glaze 10%`, `no glaze` |
 | Limits | `min 50 cartons`, `max 2000 kg`. A whole number of kg, g, lb, oz or, with a pack, cartons |
+| Pallet, for a buyer who collects only full ones | `pallet 40 cartons`. A whole number of cartons, from 1 to 999999999. It needs a pack |
 | Whether the pack, limits and price include the ice | `gross weight` (assumed) or `net weight` |
 | Whether pieces are counted with their ice | `real count` (without, and assumed) or `frozen count` |
 | Price | `USD 9/kg`, `78 EUR per carton`, or `@ 9/kg` in the farm's currency. Per kg, g, lb, oz, block, bag or carton |
@@ -56,7 +57,8 @@ A name can't have `:` or `=`, or be listed twice.
 
 - If you list none, the program has to guess. It flags some real names, such as `Oz Seafoods:`, and
   takes a word that it doesn't know for part of a name. So `Acme libras:` and `Acme GBP:` lose their
-  unit or currency, with no flag, and `Acme 50 cartons max:` loses its limit.
+  unit or currency, with no flag, `Acme 50 cartons max:` loses its limit, and `Acme pallets of 40:`
+  its pallet.
 - A buyer's name can't begin with `#`. `#1 Seafoods: HLSO 21/25` is a comment, and is skipped with no
   flag.
 
@@ -70,8 +72,11 @@ skipped. An offer takes the most whole cartons that its maximum allows and the u
 can fill, lightest animals first, or nothing if that's below its minimum. With no pack, it takes whole
 kilograms.
 
-**Another plan may earn more,** since an offer may take shrimp that a later one needed. Limits and
-costs change no figure in `rank`, `fit` or `buyers`.
+If it names a pallet, its cartons are rounded down to full pallets, and the rest of the shrimp stay
+unsold for later offers. It takes nothing if that leaves no pallet, or less than its minimum.
+
+**Another plan may earn more,** since an offer may take shrimp that a later one needed. Limits, pallets
+and costs change no figure in `rank`, `fit` or `buyers`.
 
 `paid` is the offer's own price for its cartons, and `cost` is that of their shrimp without ice. Both are
 in the farm's currency, to two decimals with halves up, and `net` is their difference. `(fit none)` is
@@ -105,16 +110,21 @@ results are put into words.
   from animals that fit their offers, using no more of any weight of animal than its share of the harvest.
 - **A plan gives each offer nothing, or one amount within its limits.** Its cost is that of the shrimp
   alone, to the nearest cent, and a limit by weight has ice in it just when the pack does.
-- **Given the live grams that fit it, an offer takes the most cartons that it can.** The serving order,
-  taking the lightest first, finding a cut's cost, `paid` and the table's last three rows are only tested.
+- **An offer that names a pallet is never promised part of one.** Telling the pallet from the line, and
+  from a buyer's name, is only tested.
+- **A pallet doesn't change an offer's live price, or which animals fit it.** That it changes no other
+  figure in `rank`, `fit` or `buyers` is only tested.
+- **Given the live grams that fit it, an offer takes the most cartons that it can,** in full pallets if
+  it names one. The serving order, taking the lightest first, finding a cut's cost, `paid` and the
+  table's last three rows are only tested.
 
 **Checked on every run:** each offer line that's written reads back as the same offer.
 
 **Only tested:** reading the three files and the command line, passing them to the proved code, and
 wording the results. Each built-in spelling of a unit, a lot and the glaze has a test. What all five
 commands print, apart from spacing, is compared with a plain model (src/market.tests) on random
-offers, limits, grades and samples. That model has no aliases, terms or unreadable lines, which are tested by
-example. Random files and offers also test that no line is lost to the way that it ends, no part of an
+offers, limits, pallets, grades and samples. That model has no aliases, terms or unreadable lines, which are
+tested by example. Random files and offers also test that no line is lost to the way that it ends, no part of an
 offer to a colon, and no minus sign to being taken for a dash. They test too that just the listed names
 are passed over, and which points flag an offer or stop a sample. It isn't proved that the program never
 crashes, but that's tested on jumbled lines and the largest numbers.
