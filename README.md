@@ -84,14 +84,26 @@ the share that fits no ranked offer, and `(left over)` is the rest of what's uns
 
 ## What's proved
 The proofs begin once the files have been read into offers, grades and weights, and end before the
-results are put into words.
+results are put into words. So what a line is taken to say is only tested: its glaze, units, price, limits
+and pallet, whether its count unit is unknown, and which text is a buyer's name or a comment.
 
+**Offers and their ranking**
 - **Glaze is taken off before any weight is used as shrimp.** A price per live kilogram is the price
   of a kilogram of deglazed shrimp times the yield, to the nearest 0.0001, whether it's quoted by
-  weight, by the block or by the carton. A live weight is right to the milligram. Telling from the
-  line what the glaze, the units and the price are is only tested.
-- **Each sampled animal is counted once,** under one grade or offer, or as fitting none. It's counted
-  as fitting none only if that's so, and animals of equal weight go to the same place.
+  weight, by the block or by the carton. A live weight is right to the milligram.
+- **An offer whose count unit is unknown is flagged and isn't ranked.**
+- **The ranking never puts a lower live price above a higher one,** and equal prices keep the order
+  of their lines.
+- **Each offer is either ranked or flagged.** It's always ranked if it has a count unit, and a price
+  that isn't too large to work out.
+- **`decode` passes just the offers that `rank` ranks, and those that lack only a price.** Its
+  `FLAGGED` rows and its exit code are only tested.
+- **A pallet doesn't change an offer's live price, or which animals fit it.** That it changes no other
+  figure in `rank`, `fit` or `buyers` is only tested.
+
+**Grading a sample**
+- **`fit` and `buyers` count each sampled animal once,** under one grade or offer, or as fitting none.
+  It's counted as fitting none only if that's so, and animals of equal weight go to the same place.
 - **`fit` gives an animal to the largest grade that it makes,** whatever the order of the grades in
   the farm file. The farm offers only grades that a sampled animal makes, in the cut and packing that
   they were graded for. Finding the cut that `--cut` names is only tested.
@@ -99,32 +111,34 @@ results are put into words.
   it fits pays more.
 - **No animal goes to a grade that it's too light for,** and none falls between neighbors such as
   21/25 and 26/30, or makes both.
-- **An offer whose count unit is unknown is flagged and isn't ranked.** Telling from the line that
-  the unit is unknown is only tested, and so is telling a unit from a buyer's name.
-- **The ranking never puts a lower live price above a higher one,** and equal prices keep the order
-  of their lines. Each offer is either ranked or flagged, and one that has a count unit and a workable
-  price is always ranked. Telling an offer from a blank line or a comment is only tested.
-- **`decode` passes just the offers that `rank` ranks, and those that lack only a price.** Its
-  `FLAGGED` rows, and turning that verdict into an exit code, are only tested.
-- **A plan never promises shrimp that the pond doesn't have.** All its cartons can be filled at once,
-  from animals that fit their offers, using no more of any weight of animal than its share of the harvest.
-- **A plan gives each offer nothing, or one amount within its limits.** Its cost is that of the shrimp
-  alone, to the nearest cent, and a limit by weight has ice in it just when the pack does.
-- **An offer that names a pallet is never promised part of one.** Telling the pallet from the line, and
-  from a buyer's name, is only tested.
-- **A pallet doesn't change an offer's live price, or which animals fit it.** That it changes no other
-  figure in `rank`, `fit` or `buyers` is only tested.
-- **Given the live grams that fit it, an offer takes the most cartons that it can,** in full pallets if
-  it names one. The serving order, taking the lightest first, finding a cut's cost, `paid` and the
-  table's last three rows are only tested.
 
-**Checked on every run:** each offer line that's written reads back as the same offer.
+**A harvest plan**
+- **A plan never promises shrimp that the pond doesn't have.** All its cartons can be filled at once,
+  from animals that fit their offers, and no sampled animal supplies more than its share of the harvest.
+- **Each offer gets nothing, or one amount within its limits.** A limit by weight includes the ice just
+  when the pack does. Each line is its own offer, even if it repeats another.
+- **An offer that names a pallet is never promised part of one.**
+- **An offer's `cost` is that of its shrimp without ice,** to the nearest cent.
+
+These four take a carton's weight and a cut's cost as given. That the plan uses the offer's whole pack
+as its carton, and finds the right cost, is only tested.
+
+**It isn't proved that a plan sells all that it could.** Working out the most cartons, or full pallets,
+that an offer can take from a given live weight is proved. That the plan then gives the offer that many,
+and uses no more shrimp than they need, is only tested. So are the serving order, taking the lightest
+first, `paid`, `net` and the rows `(left over)`, `(fit none)` and `(whole harvest)`.
+
+**Checked on every run:** each offer line that `fit` writes reads back as the same offer, with your
+farm file.
 
 **Only tested:** reading the three files and the command line, passing them to the proved code, and
-wording the results. Each built-in spelling of a unit, a lot and the glaze has a test. What all five
-commands print, apart from spacing, is compared with a plain model (src/market.tests) on random
-offers, limits, pallets, grades and samples. That model has no aliases, terms or unreadable lines, which are
-tested by example. Random files and offers also test that no line is lost to the way that it ends, no part of an
-offer to a colon, and no minus sign to being taken for a dash. They test too that just the listed names
-are passed over, and which points flag an offer or stop a sample. It isn't proved that the program never
-crashes, but that's tested on jumbled lines and the largest numbers.
+wording the results.
+- What all five commands print, apart from spacing, is compared with a plain model (src/market.tests) on
+  random offers, limits, pallets, grades and samples. That model has no aliases, terms or unreadable
+  lines, which are tested by example. So is each built-in spelling of a unit, the glaze, and what a
+  price is for.
+- Random files and offers test line ends, minus signs, thousands points and points after a row number.
+  They test too that just the listed names are passed over, and that a colon after a well-formed part
+  of an offer changes no figure. With no list, other text before a colon can be lost, as "The files" says.
+- It isn't proved that the program never crashes, but that's tested on jumbled lines and the largest
+  numbers.
