@@ -51,3 +51,65 @@ These follow README.md or NOTES.md, but could hurt a user. None is flagged. The 
 6. **An offer that gets nothing has no row and no reason.** `max 30 cartons pallet 40 cartons` can never
    be met. `min 121 cartons pallet 40 cartons` gets none of 122, where the ticket's steps give 120 (the
    open question in NOTES.md).
+
+## 2027-01-08, at 35df490
+A second review of the same code, where the first didn't look. The farm file and `pond` are as above.
+
+**Tried,** on the built program:
+- `fit`, and `decode`'s weights for the lines that it writes, against a separate model in exact fractions.
+  On 3,000 random farms, with overlapping grades, odd names for the cut and animals within a milligram
+  of a boundary, nothing differed.
+- 3,000 farm files that were altered or cut short, and about 650 names of cuts with signs, spaces, control
+  or invisible characters. Nothing panicked, and each offer line that was printed for those names read back.
+- About 90 offers, mostly with a farm's own words in Spanish, Vietnamese, Thai and Chinese, or with
+  signs such as `#` for the pound.
+- About 45 command lines: odd numbers and file names, an option twice, slow pipes, UTF-16, a full disk
+  and closed streams.
+- Lines of 2 MB, 100,000 flagged offers, and a farm with 50,000 buyers, 50,000 aliases and 10,000 grades.
+  Each takes under a second.
+
+### Bugs
+**1. A pallet or a limit before the colon is lost, if an invisible character comes before its number.**
+This happens with no list of buyers. The character here is a pasted left-to-right mark, U+200E:
+
+    printf 'pallet \342\200\21640 cartons: HOSO 30/40 10x2kg $6/kg\n' > offer
+    shrimp harvest offer pond --kg 2450
+
+- Right: 120 cartons, as without the mark, or a flag, as with a list. An offer that names a pallet is never
+  promised part of one, and text that has `pallet` with a number as its next word isn't a name.
+- Seen: 122 cartons, with no flag, and the exit is 0. The mark isn't printed, so the row shows 122 beside
+  `pallet 40 cartons: HOSO 30/40 10x2kg $6/kg`. `Acme max 50 cartons:` gets 122 too, with U+200E or U+200B
+  before the 50.
+
+**2. A word of the farm's isn't found if its accent is typed as its own character.** The two forms look
+the same. Add `alias máx = max` to the farm file, with `á` as one character (U+00E1):
+
+    printf 'ma\314\201x 50 cartons: HOSO 30/40 10x2kg $6/kg\n' > offer
+    shrimp harvest offer pond --kg 2450
+
+- Right: 50 cartons, as when the offer has U+00E1. SPEC.md says that offers are decoded with the farm's
+  abbreviations, and NOTES.md already takes the two forms as the same in a buyer's name.
+- Seen: with no list of buyers, 122 cartons, with no flag, and the exit is 0. Elsewhere in the line, a good
+  offer is flagged for a word that it doesn't have: `can't tell what "ma" means here`. The same goes for
+  `tôm nguyên con 30/40 $6/kg`, typed that way, after `alias tôm nguyên con = HOSO`.
+
+**More on the first review's bug 1:** the character before the `#` may be visible. With no list,
+`> # Gone: HOSO 30/40 $9/kg`, as quoted in a mail, is ranked. So is `＃ Gone: …`, with a full-width sign.
+
+### For the owner to decide
+These could be wanted, but could hurt a user. Only the first has any flag. The plans are for `--kg 2450`.
+
+1. **Half of a wrapped offer is sold.** If a mail breaks `Acme: HOSO 30/40 10x2kg $6/kg` from its
+   `20% glaze max 50 cartons`, the second line is flagged with `no cut is given`. But the first is still
+   promised 122 cartons, with no glaze.
+2. **No sampled weight is doubted.** With `283` for `28.3` in examples/pond.txt, that one animal is 35.5% of
+   the crop. `HLSO U/15 10x2kg $15/kg` is promised 28 cartons, though no other animal makes that grade.
+3. **"Another plan may earn more" can mean nearly twice as much.** With the sample `26 33`, the offer
+   `HOSO 30/40 $6/kg max 1000 kg` takes the light shrimp that `HOSO 36/40 $5.90/kg` needed. The plan clears
+   6142.40. Giving the first offer the heavy ones would clear 11742.40.
+4. **Two of the farm's words join across a space.** Add `currency TWD = 0.031`, `alias NT$ = TWD` and
+   `term NT = not treated`. `HLSO 21/25 NT $9/kg` then ranks at 0.1814, and `HLSO NT 21/25 $9/kg` at 5.8500.
+5. **A comma before a number is a separator.** `HOSO 30/40 ,95 USD/lb` is priced at 95 a pound, though
+   `.95` and `0,95` are flagged.
+6. **Of an option that's given twice, the last wins.** `fit pond --packing '20% glaze frozen count'
+   --packing 6x1.8kg` drops the glaze, and offers 21/25. With both in one option, it offers 16/20.
