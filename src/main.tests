@@ -672,6 +672,35 @@ test "a cut's second cost stops the command" with scenarios {
   })
 }
 
+test "a mistyped weight stops each command that reads a sample" with scenarios {
+  command = each("fit", "buyers offers", "harvest offers --kg 2450")
+  with_tool(() => {
+    write_file("offers", "HLSO U/15 10x2kg $15/kg")
+    expect run_command(command, input: "24.6 27.1\n283 29.0 25.8\n")
+      == refused("standard input, line 2: 283 g is more than five times the median, 27.1 g")
+    expect run_command(command, input: "# pond 4\n2 29\n30 150.001\n")
+      == refused("standard input, line 3: 150.001 g is more than five times the median, 30 g")
+  })
+}
+
+test "a light animal isn't doubted, and nor is one of just five times the median" with scenarios {
+  stdout = """
+    Animals  By weight  Sampled weights       Grade
+          1      71.1%  150.000 to 150.000 g  HLSO, up to 15 pieces per pound
+          2      28.0%  29.000 to 30.000 g    HLSO, 21 to 25 pieces per pound
+          1       0.9%  2.000 to 2.000 g      (fit none)
+          4     100.0%  2.000 to 150.000 g    (whole sample)
+
+    Offer lines:
+    HLSO U/15 per lb
+    HLSO 21/25 per lb
+
+    """
+  with_tool(() => {
+    expect run_command("fit", input: "2 29\n30 150\n") == CommandResult { stdout }
+  })
+}
+
 test "a reader that goes away ends the tool with 141" with scenarios {
   with_tool(() => {
     write_file("offers", "HLSO 21/25")
