@@ -712,9 +712,13 @@ test "a reader that goes away ends the tool with 141" with scenarios {
 
 fn printed(arguments: Str, input: Str) -> Printed {
   result = run_command(arguments, input: input)
-  expect result.stderr == ""
+  expect result.stderr.is_empty() == (result.exit_code != 2)
   lines = result.stdout.lines().map(line => line.words().list().join(" "))
-  Printed { exit_code: result.exit_code, lines: lines.filter(line => not line.is_empty()) }
+  Printed {
+    exit_code: result.exit_code,
+    lines: lines.filter(line => not line.is_empty()),
+    error: result.stderr,
+  }
 }
 
 fn planned(offers: Str, weights: Str, kilograms: Int) -> List<Text> {

@@ -328,7 +328,7 @@ fn Goods.live_weights(self) -> Text {
 }
 
 // What a command prints, without its blank lines and with one space between words.
-pub data Printed { exit_code: Int, lines: List<Text> }
+pub data Printed { exit_code: Int, lines: List<Text>, error: Text = "" }
 
 fn Bound.in_words(self) -> Text {
   "{@number} {@unit?.name else if @number == 1 { "carton" } else { "cartons" }}"
@@ -428,9 +428,20 @@ fn Goods.takes(self, milligrams: Int) -> Bool {
   @counts.low <= pieces <= @counts.high
 }
 
+// The heaviest animal that no more than half of the sample is lighter than.
+fn median(animals: [Int]) -> Int {
+  animals.filter(animal => 2 * animals.count(other => other < animal) <= animals.size).max()
+    else panic("a sample has animals")
+}
+
+fn first_doubted(animals: [Int]) -> Int? {
+  limit = 5 * median(animals)
+  animals.first_where(animal => animal > limit)
+}
+
 // Half of the animals are on the edge of a grade, or a milligram to either side of it.
 fn random_animals(edit rng: Rng, grades: [Goods]) -> List<Int> {
-  List.filled_by(rng.between(1, 40), _ => {
+  var animals = List.filled_by(rng.between(1, 40), _ => {
     if rng.chance(0.5) and rng.choice(grades) is some(goods) {
       (low, high) = (goods.counts.low, goods.counts.high)
       edge = pick(edit rng, [high, low, low - 1].filter(pieces => pieces > 0))
@@ -439,6 +450,13 @@ fn random_animals(edit rng: Rng, grades: [Goods]) -> List<Int> {
 
     rng.between(5000, 90_000)
   })
+
+  // Most samples that would be refused get more animals, until their median is just heavy enough.
+  if rng.chance(0.8) {
+    while first_doubted(animals) is some(heavy) { animals.push(heavy.ceil_div(5)) }
+  }
+
+  animals
 }
 
 fn sample_text(animals: [Int]) -> Text { animals.map(animal => fixed(animal, 3)).join(" ") }
@@ -474,6 +492,14 @@ fn sell(outlets: [Outlet], animals: [Int], heading: Str) -> (List<Text>, List<Ou
 // A command's input, and what it should print.
 pub data Trial { sample: Text, printed: Printed }
 
+fn Trial.new(animals: [Int], if_trusted: Printed) -> Trial {
+  sample = sample_text(animals)
+  heavy = first_doubted(animals) else return Trial { sample, printed: if_trusted }
+  error = "shrimp: standard input, line 1: {decimal(heavy, 3)} g is more than five times the"
+    + " median, {decimal(median(animals), 3)} g\n"
+  Trial { sample, printed: Printed { exit_code: 2, lines: [], error } }
+}
+
 pub fn Market.buyers(self, edit rng: Rng) -> Trial {
   outlets = @best_first().map(posting => Outlet {
     goods: posting.goods,
@@ -481,10 +507,7 @@ pub fn Market.buyers(self, edit rng: Rng) -> Trial {
   })
 
   animals = random_animals(edit rng, outlets.map(outlet => outlet.goods))
-  Trial {
-    sample: sample_text(animals),
-    printed: @with_flags(sell(outlets, animals, "Best offer").0),
-  }
+  Trial(animals, @with_flags(sell(outlets, animals, "Best offer").0))
 }
 
 // In ten-millionths of a dollar for each live kilogram.
@@ -578,7 +601,7 @@ pub fn Market.harvest(self, edit rng: Rng, kilograms: Int) -> Trial {
 
   if unfit != 0 { lines.push("{fixed(Int(unfit), 3)} (fit none)") }
   lines.push("{figures(grams, all_paid, all_cost)} (whole harvest)")
-  Trial { sample: sample_text(sampled), printed: @with_flags(lines) }
+  Trial(sampled, @with_flags(lines))
 }
 
 // A farm with grades for each cut that has a unit, and the cut and packing to grade a pond for.
@@ -625,5 +648,5 @@ pub fn Harvest.fit(self, edit rng: Rng) -> Trial {
   var lines = table_lines
   if not served.is_empty() { lines.push("Offer lines:") }
   for outlet in served { lines.push(outlet.goods.offer_line()) }
-  Trial { sample: sample_text(animals), printed: Printed { exit_code: 0, lines } }
+  Trial(animals, Printed { exit_code: 0, lines })
 }

@@ -3,8 +3,17 @@ import ./measures { Grams }
 import ./sizing { Sizing }
 import ./words { BadLine, Unreadable, Words, content_lines, has_number_ending_in_point, split }
 
+pub spec fn dwarfs_most(weight: Grams, animals: [Grams]) -> Bool {
+  2 * animals.count(animal => 5 * animal.units < weight.units) > animals.size
+}
+
 // Reads the live weights of single animals, in grams, with any number of them on a line.
 pub fn read_sample(text: Str) -> List<Grams> {
+  // No animal is more than five times as heavy as most of the sample.
+  claim if succeeds {
+    every animal in result { not dwarfs_most(animal, result) }
+  }
+
   var animals = List<Grams>()
   for line in content_lines(text) {
     if has_number_ending_in_point(line.text) {

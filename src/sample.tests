@@ -46,6 +46,16 @@ test "a point at the end of any number refuses the sample, and no other point do
   }
 }
 
+test "the first weight that's too heavy is named, unless a line can't be read" {
+  text = "30 31\n\n29 200.50\n900 28\n"
+  expect read_sample(text) fails BadLine {
+    number: 3,
+    reason: "200.5 g is more than five times the median, 31 g",
+  }
+
+  expect read_sample(text + each("28,5", "30. 29")) fails BadLine { number: 5, .. }
+}
+
 fn head_on(fewest: Count, most: Count) -> Sizing {
   Sizing { grade: Grade { fewest, most }, unit: :kg, cut_yield: 100, ice: 0 }
 }
