@@ -53,6 +53,7 @@
 - A line with no glaze has none. One that says `frozen count` or `gross weight` must state its glaze.
 - An unknown word, or a part that's given twice, flags the whole offer. One bad line in the farm file
   or a sample stops the command.
+- Of the weights that are too heavy for their sample, the first is named, and only if every line can be read.
 - A flag's reason writes each invisible format character (Unicode's class Cf) by its code, as in
   `<U+200E>`.
 - A listed name is a name even if it's also a word of the farm's: after `buyer HOSO`, the line

@@ -29,6 +29,10 @@ which explains each kind of line, and put in your own yields.
 rows: a bare row number, as in `30 29`, is taken for a weight. A number that ends with a point, as in
 `30. 29`, stops the command, though `28 g.` is a weight.
 
+A weight of more than five times the sample's median, such as `283` for `28.3`, stops the command too.
+For an even count, the median is the heavier middle weight. Light animals are never doubted, so `2.83`
+for `28.3` is taken as it stands.
+
 **Offers** are one to a line, after an optional `Buyer:`. The cut and the grade are required, and
 ranking needs a price. The parts may come in any order, and in upper or lower case.
 

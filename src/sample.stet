@@ -1,5 +1,5 @@
 // A pond sample, and how its animals are shared out among grades.
-import ./measures { Grams }
+import ./measures { Grams, short_text }
 import ./sizing { Sizing }
 import ./words { BadLine, Unreadable, Words, content_lines, has_number_ending_in_point, split }
 
@@ -14,7 +14,7 @@ pub fn read_sample(text: Str) -> List<Grams> {
     every animal in result { not dwarfs_most(animal, result) }
   }
 
-  var animals = List<Grams>()
+  var animals = List<Grams>(), line_numbers = List<Int>()
   for line in content_lines(text) {
     if has_number_ending_in_point(line.text) {
       reason = "a number that ends with a point may be a row number"
@@ -28,13 +28,63 @@ pub fn read_sample(text: Str) -> List<Grams> {
       }
 
       animals.push(animal)
+      line_numbers.push(line.number)
       _ = weights.eat(["g"])
       _ = weights.eat([",", ";"])
     }
   }
 
   if animals.is_empty() { fail Unreadable { reason: "the sample has no weights" } }
+  if find_too_heavy(animals) is some(index) {
+    (heavy, middle) = (short_text(animals[index]), short_text(median(animals)))
+    reason = "{heavy} g is more than five times the median, {middle} g"
+    fail BadLine { number: line_numbers[index], reason }
+  }
+
   animals
+}
+
+// Of two middle weights, this is the heavier.
+fn median(animals: [Grams]) -> Grams {
+  require not animals.is_empty()
+
+  claim every weight: Grams {
+    (weight.units > 5 * result.units) == dwarfs_most(weight, animals)
+  }
+
+  in_order = animals.sorted()
+  middle = in_order[animals.size / 2]
+  prove every weight: Grams {
+    (weight.units > 5 * middle.units) == dwarfs_most(weight, animals)
+  } by {
+    middle_decides(weight, animals, in_order)
+  }
+
+  middle
+}
+
+proof fn middle_decides(weight: Grams, animals: [Grams], in_order: [Grams]) {
+  require not animals.is_empty(), is_permutation(in_order, animals)
+  require every j in 0..in_order.size {
+    every i in 0..j { in_order[i] <= in_order[j] }
+  }
+
+  claim (weight.units > 5 * in_order[animals.size / 2].units) == dwarfs_most(weight, animals)
+
+  half = animals.size / 2
+  at = if weight.units > 5 * in_order[half].units { half + 1 } else { half }
+  count_join(in_order[..at], in_order[at..], animal => 5 * animal.units < weight.units)
+  prove dwarfs_most(weight, in_order) == (at > half)
+}
+
+// The first weight that was probably mistyped, as 283 is for 28.3.
+fn find_too_heavy(animals: [Grams]) -> Int? {
+  require not animals.is_empty()
+
+  claim result == animals.find_where(animal => dwarfs_most(animal, animals))
+
+  limit = 5 * median(animals).units
+  animals.find_where(animal => animal.units > limit)
 }
 
 // `groups` has the animals of each grade, in the order of the grades.

@@ -33,10 +33,12 @@ fn sample_text(weights: [(Grams, Ending)]) -> Text {
 test "a point at the end of any number refuses the sample, and no other point does" (
   weights: List<(Grams, Ending)>,
 ) {
-  if weights.is_empty() { return }
-  expect read_sample(sample_text(weights)) == weights.map(((weight, _)) => weight)
+  // Without as many again of the heaviest, the sample could be refused for its weights.
+  heaviest = weights.max_by(((weight, _)) => weight) else return
+  sampled = weights + List.filled(weights.size, heaviest)
+  expect read_sample(sample_text(sampled)) == sampled.map(((weight, _)) => weight)
   for index, (weight, ending) in weights {
-    (head, tail) = (sample_text(weights[..index]), sample_text(weights[index + 1..]))
+    (head, tail) = (sample_text(sampled[..index]), sample_text(sampled[index + 1..]))
     animals = read_sample("{head}{short_text(weight)}.{ending.text}{tail}") catch BadLine(bad) {
       expect bad.number == head.count("\n") + 1
       continue
