@@ -701,6 +701,25 @@ test "a light animal isn't doubted, and nor is one of just five times the median
   })
 }
 
+test "an offer that's commented out isn't sold, after files with byte order marks are joined"
+    with scenarios {
+  offers = "\u{feff}Harbor: HOSO 30/40 10x2kg $6/kg max 100 cartons\r\n"
+    + "\u{feff}# Gone Foods: HOSO 30/40 10x2kg $9/kg\r\n\u{200b}\r\n"
+    + "\u{200e} # Late Foods: HOSO 30/40 10x2kg $8/kg\r\n\u{feff}HOSO 30/40 10x2kg $5/kg\r\n"
+  stdout = """
+    Cartons   Live kg  USD paid  USD cost   USD net  Offer
+        100  2000.000  12000.00    600.00  11400.00  Harbor: HOSO 30/40 10x2kg $6/kg max 100 cartons
+         22   440.000   2200.00    132.00   2068.00  HOSO 30/40 10x2kg $5/kg
+               10.000                                (left over)
+             2450.000  14200.00    732.00  13468.00  (whole harvest)
+
+    """
+  with_market(farm_text(), offers, () => {
+    expect run_command("harvest offers.txt --kg 2450", input: "\u{feff}30\n\u{feff}31\n")
+      == CommandResult { stdout }
+  })
+}
+
 test "a reader that goes away ends the tool with 141" with scenarios {
   with_tool(() => {
     write_file("offers", "HLSO 21/25")
