@@ -1,4 +1,5 @@
-import ./helpers { example_farm, farm_text }
+import random
+import ./helpers { example_farm, farm_text, random_indent }
 
 test "a cut has its yield, and may have a usual unit" {
   vocabulary = example_farm().vocabulary
@@ -92,6 +93,15 @@ test "a buyer's name has to be one that can begin an offer, and is listed once" 
     number: 3,
     ..,
   }
+}
+
+test "invisible characters before a line or a buyer's name make no difference" (seed: u64) {
+  var rng = random.new(seed)
+  indent = random_indent(edit rng)
+  expect Farm.parse(farm_text().replace("\n", "\n{indent}") + "buyer {indent}Acme")
+    == Farm.parse(farm_text() + "buyer Acme")
+  expect refusal("buyer {indent}") == "the name is missing"
+  expect refusal("buyer {indent}#1 Seafoods") == "a buyer's name can't begin with #"
 }
 
 test "listing a buyer defines no word, and clashes with none" {

@@ -1,3 +1,5 @@
+import random { Rng }
+import unicode
 import ./farm { Farm }
 
 const farm_bytes: [u8] = embed "../examples/farm.txt"
@@ -6,4 +8,27 @@ pub fn farm_text() -> Text { farm_bytes.utf8() else panic("the example is UTF-8"
 
 pub fn example_farm() -> Farm {
   Farm.parse(farm_text()) catch _ { panic("the example is valid") }
+}
+
+// Any character of Unicode's class Cf.
+pub fn random_invisible(edit rng: Rng) -> Char {
+  ranges = unicode.category_ranges("Cf") else panic("Cf is a class")
+  at = 2 * rng.below(ranges.size / 2)
+  Char.of(u32(rng.between(ranges[at], ranges[at + 1]))) else panic("a class holds characters")
+}
+
+// Spaces and invisible characters, in any mix.
+pub fn random_indent(edit rng: Rng) -> Text {
+  var indent = ""
+  for _ in 0..rng.below(5) {
+    indent.push_char(
+      if rng.chance(0.5) {
+        random_invisible(edit rng)
+      } else {
+        rng.choice(" \t\u{a0}".char_list()) else never
+      }
+    )
+  }
+
+  indent
 }

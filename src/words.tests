@@ -1,3 +1,6 @@
+import random
+import ./helpers { random_indent }
+
 test "words need no spaces between them" {
   expect split("HLSO21/25 6x1.8kg") == ["hlso", "21", "/", "25", "6", "x", "1.8", "kg"]
   expect split("Cola\u{a0}€9/lb.") == ["cola", "€", "9", "/", "lb"]
@@ -47,6 +50,22 @@ test "each line with content is kept, with its number, however the lines end" (
 
   expect content_lines(file) == wanted
   expect content_lines(file + "last") == wanted + [Line { number: lines.size + 1, text: "last" }]
+}
+
+test "invisible characters at the start of any line make no difference" (seed: u64) {
+  var rng = random.new(seed)
+  var lines: List<Text> = [
+    "",
+    "#",
+    "# Gone: HOSO 30/40",
+    "> # Gone:",
+    "30 31",
+    "a\u{200e} b\u{200b}",
+  ]
+  rng.shuffle(edit lines)
+  found = content_lines(lines.map(line => random_indent(edit rng) + line).join("\n"))
+  expect found == content_lines(lines.join("\n"))
+  expect found.map(line => line.text).sorted() == ["30 31", "> # Gone:", "a\u{200e} b\u{200b}"]
 }
 
 fn grade_in(text: Str) -> Grade {
