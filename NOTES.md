@@ -23,6 +23,7 @@
 10. A plan gives each offer nothing, or an amount within its limits.
 11. An offer that names a pallet is never promised part of one.
 12. A pallet changes no figure in `rank`, `fit` or `buyers`.
+13. An invisible character never brings back a comment.
 
 ## Other rules that a user would notice
 - A count unit is unknown if neither the line nor the cut has one, or if the line names one that isn't

@@ -19,7 +19,8 @@ with 141.
 
 ## The files
 In all three, blank lines and lines that begin with `#` are skipped. A line ends with LF, CR, CR LF
-or any other of Unicode's line ends.
+or any other of Unicode's line ends. Invisible characters (Unicode's class Cf, such as a byte order mark)
+count as spaces at the start of a line or of a listed buyer's name. A quoted `> # Gone:` is no comment.
 
 **The farm file** has the cuts and their yields and costs, the grades, currencies, abbreviations and buyers.
 It's `farm.txt` in the working folder, or `--farm FILE`. Start from [examples/farm.txt](examples/farm.txt),

@@ -3,7 +3,7 @@ import unicode
 import ./measures { Cost, CountUnit, Factor, Money, Rate, Yield }
 import ./offer { Currency, Cut, Term }
 import ./sizing { Grade }
-import ./words { BadLine, Unreadable, Words, content_lines, is_number, split }
+import ./words { BadLine, Unreadable, Words, content_lines, is_number, split, trimmed }
 
 // The words that shorthand.stet reads by itself.
 const built_in = Set.of(
@@ -245,7 +245,7 @@ fn Draft.add_line(edit self, line: Str) {
     "cost" => @costs.add(@vocabulary.cut_named(name), read_cost(value else ""))
     "term" => @vocabulary.define(name, :term(Term { code: name, meaning: read_meaning(value) }))
     "alias" => @vocabulary.define(name, :alias(@vocabulary.read_alias(value else "")))
-    "buyer" => @buyers.add(unicode.trim(line.trim_prefix(kind)))
+    "buyer" => @buyers.add(trimmed(line.trim_prefix(kind)))
     else => fail Unreadable {
       reason: "a line must begin with currency, cut, grades, cost, term, alias or buyer",
     }

@@ -9,6 +9,7 @@ import ./offer { Limit, Limits, Offer, Packing, Price }
 import ./plan { Plan }
 import ./ranking { Bid, Flag, LeftOut, Ranking }
 import ./sizing { Sizing }
+import ./words { is_invisible }
 
 fn paragraph(text: Str) -> Text { format_table([[text]], []) }
 
@@ -64,11 +65,7 @@ fn explained(flag: Flag) -> Text {
 fn made_visible(text: Str) -> Text {
   var shown = ""
   for c in text.chars {
-    if unicode.category(c) is :format {
-      shown += "<U+{Int(c).hex(4).upper_ascii()}>"
-    } else {
-      shown.push_char(c)
-    }
+    if is_invisible(c) { shown += "<U+{Int(c).hex(4).upper_ascii()}>" } else { shown.push_char(c) }
   }
 
   shown

@@ -4,11 +4,11 @@ import ./ranking { rank }
 
 // Tries each kind of reason that quotes an offer, in both of the places that print one.
 fn expect_quoted_as(farm: Farm, c: Char, shown: Str) {
-  found = read_entries(farm, "HLSO {c}21/25\nHLSO 21/25 6x2{c} kg\n{c}Acme{c}: HLSO 21/25")
+  found = read_entries(farm, "HLSO {c}21/25\nHLSO 21/25 6x2{c} kg\nA{c}cme{c}: HLSO 21/25")
   for output in [decoded(farm, found), ranked(farm, rank(found))] {
     expect output.contains(" can't tell what \"{shown}\" means here\n")
     expect output.contains(" expected the pack's kg, g, lb or oz, but found \"{shown}\"\n")
-    expect output.contains(" \"{shown}Acme{shown}\" isn't a listed buyer\n")
+    expect output.contains(" \"A{shown}cme{shown}\" isn't a listed buyer\n")
   }
 }
 

@@ -18,14 +18,23 @@ pub fn content_lines(text: Str) -> List<Line> {
   }
 
   var lines = List<Line>()
-  plain = text.trim_prefix("\u{feff}").replace("\r\n", "\n")
+  plain = text.replace("\r\n", "\n")
   for index, raw in unicode.split_where(plain, is_line_end) {
-    line = unicode.trim(raw)
+    line = trimmed(raw)
     if line.is_empty() or line.starts_with("#") { continue }
     lines.push(Line { number: index + 1, text: line })
   }
 
   lines
+}
+
+// A format character, such as a byte order mark or a left-to-right mark.
+pub fn is_invisible(c: Char) -> Bool { unicode.category(c) is :format }
+
+// Drops the spaces around text. At its start, invisible characters count as spaces.
+pub fn trimmed(text: Str) -> Str {
+  (_, rest) = unicode.split_prefix_where(text, c => c.is_space() or is_invisible(c))
+  unicode.trim(rest)
 }
 
 // These are all of Unicode's line ends. With fewer, a comment could swallow the lines after it.
