@@ -720,6 +720,32 @@ test "an offer that's commented out isn't sold, after files with byte order mark
   })
 }
 
+test "an invisible character doesn't lose a pallet or a limit, and is named in the flag"
+    with scenarios {
+  input = """
+    pallet \u{200e}40 cartons: HOSO 30/40 10x2kg $6/kg
+    Acme max \u{200e}50 cartons: HOSO 30/40 10x2kg $6/kg
+    HOSO 30/40 per\u{200e} kg $6/kg
+    Acme\u{200e}: HOSO 30/40 $6/kg
+    """
+  stdout = """
+    Rank  USD/live kg  Live weight         Line  Offer
+       1       6.0000  25.000 to 33.334 g     4  Acme: HOSO 30/40 $6/kg
+
+    FLAGGED, and left out of the ranking:
+      Line 1: pallet 40 cartons: HOSO 30/40 10x2kg $6/kg
+        can't tell what "<U+200E>" means here
+      Line 2: Acme max 50 cartons: HOSO 30/40 10x2kg $6/kg
+        can't tell what "<U+200E>" means here
+      Line 3: HOSO 30/40 per kg $6/kg
+        can't tell what "<U+200E>" means here
+
+    """
+  with_tool(() => {
+    expect run_command("rank", input: input) == CommandResult { exit_code: 1, stdout }
+  })
+}
+
 test "a reader that goes away ends the tool with 141" with scenarios {
   with_tool(() => {
     write_file("offers", "HLSO 21/25")
