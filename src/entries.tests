@@ -1,6 +1,6 @@
 import random
 import unicode
-import ./helpers { example_farm, farm_text }
+import ./helpers { example_farm, farm_text, random_invisible }
 import ./market { random_parts }
 
 fn reading_of(text: Str) -> Reading { read_entries(example_farm(), text)[0].reading }
@@ -223,4 +223,55 @@ test "a flag blames the name only if it has an unknown word, and the line can't 
   expect read_entries(listing, line)[0].reading == :unreadable(reason)
   expect read_entries(listing, "21/25 per catty: HLSO")[0].reading
     is :offer(Offer { count_unit: none, .. })
+}
+
+fn flagged_for(c: Char) -> Reading { :unreadable("can't tell what \"{c}\" means here") }
+
+test "wherever an invisible character goes, the offer is flagged or means the same" (seed: u64) {
+  var rng = random.new(seed)
+  joining = Farm.parse(farm_text() + "alias up\u{200c}to = max")
+  parts = random_parts(edit rng)
+    .map(part => if rng.chance(0.5) { part.replace("max", "up\u{200c}to") } else { part })
+  line = "{rng.choice(["", "Acme "]) else never}{parts[0]}: {parts[1..].join(" ")}"
+  plain = read_entries(joining, line)[0].reading
+  for (at, _) in unicode.char_indices(line) {
+    marked = "{line[..at]}{random_invisible(edit rng)}{line[at..]}"
+    reading = read_entries(joining, marked)[0].reading
+    expect reading is :unreadable(_) or reading == plain
+  }
+}
+
+test "the first invisible character after the name is the reason, whatever else is wrong" (
+  seed: u64,
+) {
+  var rng = random.new(seed)
+  name = "Acme{random_invisible(edit rng)}"
+  listing = farm_listing(if rng.chance(0.5) { [name] } else { [] })
+  line =
+    (rng.choice(["", "jumbo ", "HOSO ", "-$9/kg "]) else never) + random_parts(edit rng).join(" ")
+  for (at, _) in unicode.char_indices("{line} ") {
+    (first, second) = (random_invisible(edit rng), random_invisible(edit rng))
+    marked = "{name}:{line[..at]}{first}{line[at..]}"
+    expect read_entries(listing, "{marked}\n{marked}{second}").map(entry => entry.reading)
+      == [flagged_for(first), flagged_for(first)]
+  }
+}
+
+test "an unlisted buyer is a reason before an invisible character is" {
+  expect read_entries(farm_listing(["Acme"]), "Nord: HOSO \u{200e}30/40")[0].reading
+    == :unreadable("\"Nord\" isn't a listed buyer")
+}
+
+test "an invisible character may be part of a farm's word" {
+  joining = Farm.parse(farm_text() + "alias up\u{200c}to = max")
+  line = "50 cartons: HOSO 30/40 10x2kg"
+  expect read_entries(joining, "up\u{200c}to {line}")[0].reading == reading_of("max {line}")
+  expect read_entries(joining, "up\u{200c}to \u{200e}{line}")[0].reading == flagged_for('\u{200e}')
+}
+
+test "a limit isn't taken for a name because only the farm's word has an invisible character" {
+  word = each("\u{200e}upto", "up\u{200c}to", "upto\u{200e}")
+  marked = Farm.parse(farm_text() + "alias {word} = max")
+  expect not is_passed_over(marked, "{each("", "\u{200e}")}upto 50 cartons")
+  expect is_passed_over(marked, "Upto Foods")
 }
