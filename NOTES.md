@@ -23,7 +23,7 @@
 10. A plan gives each offer nothing, or an amount within its limits.
 11. An offer that names a pallet is never promised part of one.
 12. A pallet changes no figure in `rank`, `fit` or `buyers`.
-13. An invisible character never brings back a comment.
+13. An invisible character never changes an offer's figures without a flag, or brings back a comment.
 
 ## Other rules that a user would notice
 - A count unit is unknown if neither the line nor the cut has one, or if the line names one that isn't
@@ -56,7 +56,7 @@
   or a sample stops the command.
 - Of the weights that are too heavy for their sample, the first is named, and only if every line can be read.
 - A flag's reason writes each invisible format character (Unicode's class Cf) by its code, as in
-  `<U+200E>`.
+  `<U+200E>`. Only `isn't a listed buyer` comes before such a character as the reason.
 - A listed name is a name even if it's also a word of the farm's: after `buyer HOSO`, the line
   `HOSO: 21/25` has no cut. An accent counts in a name, but not whether it's typed as its own character.
 - If the farm lists buyers, a line that has no listed name and can't be read is flagged with
@@ -72,6 +72,9 @@
   - both a cut and a grade, or one of them and no unknown word. `1/7:` is a grade, but `1/7/2027:` is
     a date. `min`, `max`, `cartons` and `pallet` are known words, so `PD Max:` and `PD Pallet:` aren't
     names.
+- With no list, text before a colon is a name only if it would also be one without its invisible
+  characters, and with those that the farm's own words have. So after `alias up<U+200C>to = max`,
+  `upto 50 cartons:` is flagged.
 - A dash separates parts, as in `HLSO - $9/kg` and `HLSO-$9/kg`. But one that touches only the price,
   as in `HLSO -$9/kg`, is a minus sign, and flags the offer.
 - A number with a comma in it is refused. Numbers are below a billion, with up to 2 decimals in a

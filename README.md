@@ -55,6 +55,10 @@ exactly three decimals and the last is 0, as in `VND 150.000/kg` or `6x1.800g`. 
 such a pack. Any other point is a decimal point, as in `$4.125/lb` and `6x1.800kg`, even where the
 buyer meant thousands, as in `6x1.814g`.
 
+**An invisible character flags its offer,** unless it's at the line's start, in a buyer's name or in a
+word that the farm file defines. The reason gives the first one's code, as in
+`can't tell what "<U+200E>" means here`.
+
 **List your buyers** in the farm file, one to a line, as `buyer Fish Net Ltd`. The text before an
 offer's first colon is then a name just when all of it is a listed name, apart from case and extra
 spaces. Any other line is read whole, so a new buyer's offers are flagged until you list the buyer.

@@ -3,7 +3,7 @@
 import unicode
 import ./farm { Farm }
 import ./shorthand { begins_grade, weight_unit }
-import ./words { Words, is_number, split }
+import ./words { Words, has_invisible, is_number, split, without_invisibles }
 
 pub fn without_buyer(farm: Farm, text: Str) -> Text {
   (name, some(rest)) = text.cut(':') else return text
@@ -19,11 +19,21 @@ pub fn unlisted_buyer(farm: Farm, text: Str) -> Str? {
   unicode.trim(name)
 }
 
-// With no list, what comes before a colon is a name unless it reads as part of the offer.
+// With no list, what comes before a colon is a name unless it reads as part of the offer. An
+// invisible character mustn't hide that, whether it's in the text or in one of the farm's words.
 fn passes_for_name(farm: Farm, name: Str) -> Bool {
+  if has_invisible(name) and reads_as_offer(farm, without_invisibles(name)) { return false }
+  if farm.spellings.respell(name) is some(respelled) and reads_as_offer(farm, respelled) {
+    return false
+  }
+
+  not reads_as_offer(farm, name)
+}
+
+fn reads_as_offer(farm: Farm, name: Str) -> Bool {
   head = farm.vocabulary.words_of(name).flat_map(word => plainly(farm, word))
   has_figures = head.any(word => changes_figures(farm, word)) or has_unit_slash(head)
-  not (names_goods(farm, head) or has_figures or has_limit(head) or ends_with_remark(head))
+  names_goods(farm, head) or has_figures or has_limit(head) or ends_with_remark(head)
 }
 
 // Spells out the likes of ㎏ and ％. It leaves the farm's own names, and signs such as ₨.

@@ -3,7 +3,10 @@ import unicode
 import ./measures { Cost, CountUnit, Factor, Money, Rate, Yield }
 import ./offer { Currency, Cut, Term }
 import ./sizing { Grade }
-import ./words { BadLine, Unreadable, Words, content_lines, is_number, split, trimmed }
+import ./words {
+  BadLine, Unreadable, Words, content_lines, has_invisible, is_number, split, trimmed,
+  without_invisibles,
+}
 
 // The words that shorthand.stet reads by itself.
 const built_in = Set.of(
@@ -65,6 +68,21 @@ fn Buyers.add(edit self, name: Str) {
   if not @keys.add(buyer_key(name)) { fail Unreadable { reason: "\"{name}\" is listed twice" } }
 }
 
+// The farm's names that have invisible characters, each under an alias that lacks them.
+pub type Spellings { aliases: Vocabulary = Vocabulary {} }
+
+// The text with just the invisible characters that those names have, if there are any such names.
+pub fn Spellings.respell(self, text: Str) -> Text? {
+  if @aliases.meanings.is_empty() { return none }
+  @aliases.words_of(without_invisibles(text)).join(" ")
+}
+
+fn Spellings.add(edit self, name: Str) {
+  if has_invisible(name) {
+    @aliases.put(split(without_invisibles(name)), :alias(split(name)))
+  }
+}
+
 pub type Costs { by_code: Map<Text, Cost> = Map() }
 
 pub fn Costs.of_cut(self, cut: Cut) -> Cost { @by_code.get(cut.code) else 0 }
@@ -76,6 +94,7 @@ fn Costs.add(edit self, cut: Cut, cost: Cost) {
 
 pub data Farm {
   vocabulary: Vocabulary,
+  spellings: Spellings,
   currency: Currency,
   ladders: List<Ladder>,
   buyers: Buyers,
@@ -138,9 +157,12 @@ fn Vocabulary.define(edit self, name: Str, take meaning: Meaning) {
     fail Unreadable { reason: "\"{name}\" is built in, and can't be redefined" }
   }
 
-  key = parts.join(" ")
-  if @meanings.has(key) { fail Unreadable { reason: "\"{name}\" is defined twice" } }
-  @meanings[key] = meaning
+  if @meanings.has(parts.join(" ")) { fail Unreadable { reason: "\"{name}\" is defined twice" } }
+  @put(parts, meaning)
+}
+
+fn Vocabulary.put(edit self, parts: [Text], take meaning: Meaning) {
+  @meanings[parts.join(" ")] = meaning
   @longest_name = max(@longest_name, parts.size)
 }
 
@@ -196,10 +218,16 @@ fn read_cost(value: Str) -> Cost {
 // A farm whose file is still being read.
 type Draft {
   vocabulary: Vocabulary = Vocabulary {},
+  spellings: Spellings = Spellings {},
   currency: Currency? = none,
   ladders: List<Ladder> = [],
   buyers: Buyers = Buyers {},
   costs: Costs = Costs {},
+}
+
+fn Draft.define(edit self, name: Str, take meaning: Meaning) {
+  @vocabulary.define(name, meaning)
+  @spellings.add(name)
 }
 
 // The currency that has no rate is the farm's own.
@@ -213,7 +241,7 @@ fn Draft.add_currency(edit self, code: Str, rate: Str?) {
     @currency = currency
   }
 
-  @vocabulary.define(code, :currency(currency))
+  @define(code, :currency(currency))
 }
 
 fn Draft.add_ladder(edit self, name: Str, value: Str) {
@@ -240,11 +268,11 @@ fn Draft.add_line(edit self, line: Str) {
   name = unicode.trim(head.trim_prefix(kind))
   match kind {
     "currency" => @add_currency(name, value)
-    "cut" => @vocabulary.define(name, :cut(read_cut(name, value else "")))
+    "cut" => @define(name, :cut(read_cut(name, value else "")))
     "grades" => @add_ladder(name, value else "")
     "cost" => @costs.add(@vocabulary.cut_named(name), read_cost(value else ""))
-    "term" => @vocabulary.define(name, :term(Term { code: name, meaning: read_meaning(value) }))
-    "alias" => @vocabulary.define(name, :alias(@vocabulary.read_alias(value else "")))
+    "term" => @define(name, :term(Term { code: name, meaning: read_meaning(value) }))
+    "alias" => @define(name, :alias(@vocabulary.read_alias(value else "")))
     "buyer" => @buyers.add(trimmed(line.trim_prefix(kind)))
     else => fail Unreadable {
       reason: "a line must begin with currency, cut, grades, cost, term, alias or buyer",
@@ -262,6 +290,7 @@ pub fn Farm.parse(text: Str) -> Farm {
     else fail Unreadable { reason: "it needs the farm's own currency, as in \"currency USD\"" }
   Farm {
     vocabulary: draft.vocabulary,
+    spellings: draft.spellings,
     currency,
     ladders: draft.ladders,
     buyers: draft.buyers,

@@ -6,8 +6,9 @@ import ./ranking { rank }
 fn expect_quoted_as(farm: Farm, c: Char, shown: Str) {
   found = read_entries(farm, "HLSO {c}21/25\nHLSO 21/25 6x2{c} kg\nA{c}cme{c}: HLSO 21/25")
   for output in [decoded(farm, found), ranked(farm, rank(found))] {
-    expect output.contains(" can't tell what \"{shown}\" means here\n")
-    expect output.contains(" expected the pack's kg, g, lb or oz, but found \"{shown}\"\n")
+    unknown = output.count(" can't tell what \"{shown}\" means here\n")
+    in_pack = output.count(" expected the pack's kg, g, lb or oz, but found \"{shown}\"\n")
+    expect (unknown, in_pack) == if unicode.category(c) is :format { (2, 0) } else { (1, 1) }
     expect output.contains(" \"A{shown}cme{shown}\" isn't a listed buyer\n")
   }
 }

@@ -4,7 +4,7 @@ import ./farm { Farm }
 import ./measures { Amount, Count, CountUnit, Glaze, Money, Quantity, Thousandths, WeightUnit }
 import ./offer { Currency, Cut, Limit, Limits, Lot, Offer, Pack, Packing, Price }
 import ./sizing { Grade }
-import ./words { Unreadable, Words, after_minus_signs, is_number }
+import ./words { Unreadable, Words, after_minus_signs, has_invisible, is_number, not_understood }
 
 table Part | title: Str {
   cut      | "the cut"
@@ -47,6 +47,7 @@ fn count_unit(stated: StatedUnit, cut: Cut) -> CountUnit? {
 }
 
 pub fn read_offer(farm: Farm, text: Str) -> Offer {
+  refuse_invisibles(farm, text)
   draft = read_parts(farm, text)
   cut = draft.cut else fail Unreadable { reason: "no cut is given" }
   grade = draft.grade else fail Unreadable { reason: "no grade is given" }
@@ -70,6 +71,14 @@ pub fn read_offer(farm: Farm, text: Str) -> Offer {
     packing: draft.packing,
     price,
     limits: draft.limits,
+  }
+}
+
+// This comes before any other reason, which would make no sense to someone who can't see its cause.
+fn refuse_invisibles(farm: Farm, text: Str) {
+  if not has_invisible(text) { return }
+  for word in farm.vocabulary.words_of(text) {
+    if has_invisible(word) and not farm.vocabulary.knows(word) { fail not_understood(word) }
   }
 }
 
@@ -185,7 +194,7 @@ fn Draft.read_part(edit self, farm: Farm, edit line: Words) -> Part {
       @count_unit = read_count_unit(edit line)
       :grade
     }
-    else => fail Unreadable { reason: "can't tell what \"{line.peek()}\" means here" }
+    else => fail not_understood(line.peek())
   }
 }
 

@@ -9,6 +9,10 @@ pub data Unreadable { reason: Text }
 // The same, for a line of a file that's no use unless all of it can be read.
 pub data BadLine { number: Int, reason: Text }
 
+pub fn not_understood(word: Str) -> Unreadable {
+  Unreadable { reason: "can't tell what \"{word}\" means here" }
+}
+
 pub data Line { number: Int, text: Text }
 
 // The lines of a file, apart from blank ones and those that begin with #.
@@ -30,6 +34,12 @@ pub fn content_lines(text: Str) -> List<Line> {
 
 // A format character, such as a byte order mark or a left-to-right mark.
 pub fn is_invisible(c: Char) -> Bool { unicode.category(c) is :format }
+
+pub fn has_invisible(text: Str) -> Bool {
+  not text.is_ascii() and text.chars.any(c => is_invisible(c))
+}
+
+pub fn without_invisibles(text: Str) -> Text { unicode.split_where(text, is_invisible).join("") }
 
 // Drops the spaces around text. At its start, invisible characters count as spaces.
 pub fn trimmed(text: Str) -> Str {
