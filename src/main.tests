@@ -746,6 +746,34 @@ test "an invisible character doesn't lose a pallet or a limit, and is named in t
   })
 }
 
+test "a price that begins with a comma isn't read as a whole number" with scenarios {
+  input = """
+    HOSO 30/40 ,95 USD/lb
+    HOSO 30/40 $6/kg (,5% glaze)
+    HOSO,30/40,USD 6/kg
+    HOSO 30/40, 7 USD/kg
+    """
+  stdout = """
+    Rank  USD/live kg  Live weight         Line  Offer
+       1       7.0000  25.000 to 33.334 g     4  HOSO 30/40, 7 USD/kg
+       2       6.0000  25.000 to 33.334 g     3  HOSO,30/40,USD 6/kg
+
+    FLAGGED, and left out of the ranking:
+      Line 1: HOSO 30/40 ,95 USD/lb
+        can't tell what "," means here
+      Line 2: HOSO 30/40 $6/kg (,5% glaze)
+        can't tell what "," means here
+
+    """
+  with_tool(() => {
+    expect run_command("rank", input: input) == CommandResult { exit_code: 1, stdout }
+    expect run_command("fit --packing ',5% glaze'", input: "30")
+      == refused("--packing: can't tell what \",\" means here")
+    expect run_command("fit", input: "30\n28 ,5")
+      == refused("standard input, line 2: can't tell what \",\" means here")
+  })
+}
+
 test "a reader that goes away ends the tool with 141" with scenarios {
   with_tool(() => {
     write_file("offers", "HLSO 21/25")
