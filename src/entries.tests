@@ -275,3 +275,39 @@ test "a limit isn't taken for a name because only the farm's word has an invisib
   expect not is_passed_over(marked, "{each("", "\u{200e}")}upto 50 cartons")
   expect is_passed_over(marked, "Upto Foods")
 }
+
+test "a comma only separates parts, unless it could begin a number" (seed: u64) {
+  var rng = random.new(seed)
+  parts = random_parts(edit rng)
+  listing = farm_listing(if rng.chance(0.5) { ["Acme"] } else { [] })
+  plain = reading_of(parts.join(" "))
+  for index, part in parts {
+    (head, tail) = (parts[..index].join(" "), parts[index..].join(" "))
+    wanted = if part[0].is_digit() { flagged_for(',') } else { plain }
+    for gap in [" ", "\t", "\u{a0}", ":", "("] {
+      expect read_entries(listing, "Acme: {head}{gap},{tail}\nAcme: {head}{gap}, {tail}")
+          .map(entry => entry.reading)
+        == [wanted, plain]
+    }
+
+    for start in ["", "\u{200e}", "Acme:"] {
+      expect read_entries(listing, "{start},{tail} {head}")[0].reading == wanted
+    }
+
+    expect read_entries(listing, "{head} IQF,{tail}")[0].reading == reading_of("{head} IQF {tail}")
+  }
+}
+
+test "such a comma is the reason only if there's no other" {
+  expect reading_of("HOSO 30/40 ,95 USD/lb jumbo")
+    == :unreadable("can't tell what \"jumbo\" means here")
+  expect reading_of("30/40 ,95 USD/lb") == :unreadable("no cut is given")
+  expect reading_of("PUD 30/40 ,95 USD/lb") is :offer(Offer { count_unit: none, .. })
+  expect reading_of("HOSO 30/40 ,5% glaze") == flagged_for(',')
+}
+
+test "such a comma is passed over only in a listed name" {
+  name = each("Acme ,5 Ltd", "Acme max ,50 cartons")
+  expect reading_of("{name}: HOSO 30/40") == flagged_for(',')
+  expect is_passed_over(farm_listing([name]), name)
+}

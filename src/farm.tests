@@ -47,6 +47,12 @@ test "a mistake in the file is refused, with its line" {
   expect refusal("yield A = 5").starts_with("a line must begin with")
 }
 
+test "an alias can't hide a comma that could begin a number" {
+  expect refusal("alias usual ={each(",95 USD/lb", " 6x2kg (,5% glaze)")}")
+    == "can't tell what \",\" means here"
+  expect refusal(each("alias usual = 6x2kg,5% glaze", "grades A = 21/25 ,26/30")) == "accepted"
+}
+
 test "the farm's own currency is required" {
   expect Farm.parse("currency EUR = 1.08") fails Unreadable { .. }
 }

@@ -48,6 +48,12 @@ test "a point at the end of any number refuses the sample, and no other point do
   }
 }
 
+test "a comma that could begin any weight refuses the sample" (weight: Grams, ending: Ending) {
+  (first, second) = (short_text(weight) + ending.text, short_text(weight))
+  expect read_sample("{first}{each("", "\u{a0}")},{second}") fails BadLine { .. }
+  expect read_sample("{second}g,{second} , {second}") == [weight, weight, weight]
+}
+
 test "the first weight that's too heavy is named, unless a line can't be read" {
   text = "30 31\n\n29 200.50\n900 28\n"
   expect read_sample(text) fails BadLine {
