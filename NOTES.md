@@ -77,6 +77,8 @@
   `upto 50 cartons:` is flagged.
 - A dash separates parts, as in `HLSO - $9/kg` and `HLSO-$9/kg`. But one that touches only the price,
   as in `HLSO -$9/kg`, is a minus sign, and flags the offer.
+- A comma that could begin a number is a flag's reason only if `decode` would give no other. It's passed
+  over in a listed name (rule 8), but not in one that's guessed.
 - A number with a comma in it is refused. Numbers are below a billion, with up to 2 decimals in a
   percentage, 3 in a weight, 4 in a price or a cost, and 8 in a rate.
 - The farm file can't redefine a built-in word, and an alias can only use names defined above it. The

@@ -55,6 +55,10 @@ exactly three decimals and the last is 0, as in `VND 150.000/kg` or `6x1.800g`. 
 such a pack. Any other point is a decimal point, as in `$4.125/lb` and `6x1.800kg`, even where the
 buyer meant thousands, as in `6x1.814g`.
 
+**A comma may be a decimal point,** as in `,95 USD/lb`. So one right before a digit flags the offer if it
+begins the line, or follows a space, `:` or `(`. `--packing`, samples and aliases refuse such a comma.
+After anything else but a digit it separates parts, as in `HOSO,30/40`.
+
 **An invisible character flags its offer,** unless it's at the line's start, in a buyer's name or in a
 word that the farm file defines. The reason gives the first one's code, as in
 `can't tell what "<U+200E>" means here`.

@@ -3,7 +3,7 @@ import ./buyer { unlisted_buyer, without_buyer }
 import ./farm { Farm }
 import ./offer { Offer }
 import ./shorthand
-import ./words { Line, content_lines }
+import ./words { Line, content_lines, has_leading_comma, not_understood }
 
 pub type Reading = offer(Offer) | unreadable(reason: Text)
 
@@ -27,14 +27,23 @@ fn read_entry(farm: Farm, line: Line) -> Entry {
   claim result.line == line.number
 
   text = line.text.words().list().join(" ")
-  reading = Reading.offer(shorthand.read_offer(farm, without_buyer(farm, line.text))) catch e {
+  unnamed = without_buyer(farm, line.text)
+  reading = Reading.offer(shorthand.read_offer(farm, unnamed)) catch e {
     match unlisted_buyer(farm, text) {
       some(name) => Reading.unreadable("\"{name}\" isn't a listed buyer")
       none => Reading.unreadable(e.reason)
     }
   }
 
-  Entry { line: line.number, text, reading }
+  entry = Entry { line: line.number, text, reading }
+
+  // The comma is the reason only if there's no other. Only a listed name is trusted to have one.
+  has_comma = has_leading_comma(if farm.buyers.is_empty() { line.text } else { unnamed })
+  if has_comma and entry.is_fully_decoded() {
+    return Entry { ..entry, reading: :unreadable(not_understood(",").reason) }
+  }
+
+  entry
 }
 
 pub fn Entry.is_fully_decoded(self) -> Bool {

@@ -281,9 +281,10 @@ test "a comma only separates parts, unless it could begin a number" (seed: u64) 
   parts = random_parts(edit rng)
   listing = farm_listing(if rng.chance(0.5) { ["Acme"] } else { [] })
   plain = reading_of(parts.join(" "))
+  has_other_flag = plain is :offer(Offer { count_unit: none, .. })
   for index, part in parts {
     (head, tail) = (parts[..index].join(" "), parts[index..].join(" "))
-    wanted = if part[0].is_digit() { flagged_for(',') } else { plain }
+    wanted = if part[0].is_digit() and not has_other_flag { flagged_for(',') } else { plain }
     for gap in [" ", "\t", "\u{a0}", ":", "("] {
       expect read_entries(listing, "Acme: {head}{gap},{tail}\nAcme: {head}{gap}, {tail}")
           .map(entry => entry.reading)

@@ -4,8 +4,8 @@ import ./measures { Cost, CountUnit, Factor, Money, Rate, Yield }
 import ./offer { Currency, Cut, Term }
 import ./sizing { Grade }
 import ./words {
-  BadLine, Unreadable, Words, content_lines, has_invisible, is_number, split, trimmed,
-  without_invisibles,
+  BadLine, Unreadable, Words, content_lines, has_invisible, has_leading_comma, is_number,
+  not_understood, split, trimmed, without_invisibles,
 }
 
 // The words that shorthand.stet reads by itself.
@@ -173,6 +173,7 @@ fn Vocabulary.read_alias(self, value: Str) -> List<Text> {
     fail Unreadable { reason: "\"{unknown}\" isn't defined above this line" }
   }
 
+  if has_leading_comma(value) { fail not_understood(",") }
   full
 }
 

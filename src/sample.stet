@@ -1,7 +1,10 @@
 // A pond sample, and how its animals are shared out among grades.
 import ./measures { Grams, short_text }
 import ./sizing { Sizing }
-import ./words { BadLine, Unreadable, Words, content_lines, has_number_ending_in_point, split }
+import ./words {
+  BadLine, Unreadable, Words, content_lines, has_leading_comma, has_number_ending_in_point,
+  not_understood, split,
+}
 
 pub spec fn dwarfs_most(weight: Grams, animals: [Grams]) -> Bool {
   2 * animals.count(animal => 5 * animal.units < weight.units) > animals.size
@@ -31,6 +34,10 @@ pub fn read_sample(text: Str) -> List<Grams> {
       line_numbers.push(line.number)
       _ = weights.eat(["g"])
       _ = weights.eat([",", ";"])
+    }
+
+    if has_leading_comma(line.text) {
+      fail BadLine { number: line.number, reason: not_understood(",").reason }
     }
   }
 

@@ -4,7 +4,9 @@ import ./farm { Farm }
 import ./measures { Amount, Count, CountUnit, Glaze, Money, Quantity, Thousandths, WeightUnit }
 import ./offer { Currency, Cut, Limit, Limits, Lot, Offer, Pack, Packing, Price }
 import ./sizing { Grade }
-import ./words { Unreadable, Words, after_minus_signs, has_invisible, is_number, not_understood }
+import ./words {
+  Unreadable, Words, after_minus_signs, has_invisible, has_leading_comma, is_number, not_understood,
+}
 
 table Part | title: Str {
   cut      | "the cut"
@@ -106,6 +108,7 @@ pub fn read_packing(farm: Farm, text: Str) -> Packing {
     fail Unreadable { reason: "{extra.title} isn't part of the packing" }
   }
 
+  if has_leading_comma(text) { fail not_understood(",") }
   draft.packing
 }
 

@@ -106,6 +106,22 @@ pub fn has_number_ending_in_point(text: Str) -> Bool {
   false
 }
 
+// Whether the text has the likes of ",95", whose comma passes for a separator once the text is
+// split.
+pub fn has_leading_comma(text: Str) -> Bool {
+  if not text.has(',') { return false }
+  var previous = Char(' ')
+  for (at, c) in unicode.char_indices(text) {
+    if c == ',' and has_digit_at(text, at + 1) and (previous.is_space() or previous is ':' | '(') {
+      return true
+    }
+
+    previous = c
+  }
+
+  false
+}
+
 fn has_digit_at(text: Str, at: Int) -> Bool { text.get(at) is some(byte) and byte.is_digit() }
 
 pub fn is_number(word: Str) -> Bool { has_digit_at(word, 0) }
