@@ -774,6 +774,25 @@ test "a price that begins with a comma isn't read as a whole number" with scenar
   })
 }
 
+test "a farm's word is found when its accent is typed separately, and is printed as typed"
+    with scenarios {
+  file = farm_text() + "alias m\u{e1}x = max\nalias t\u{f4}m nguy\u{ea}n con = HOSO\n"
+  whole = "to\u{302}m nguye\u{302}n con"
+  offers = "ma\u{301}x 50 cartons: HOSO 30/40 10x2kg $6/kg\n{whole} 30/40 10x2kg $5/kg\n"
+  stdout = """
+    Cartons   Live kg  USD paid  USD cost   USD net  Offer
+         50  1000.000   6000.00    300.00   5700.00  ma\u{301}x 50 cartons: HOSO 30/40 10x2kg $6/kg
+         72  1440.000   7200.00    432.00   6768.00  {whole} 30/40 10x2kg $5/kg
+               10.000                                (left over)
+             2450.000  13200.00    732.00  12468.00  (whole harvest)
+
+    """
+  with_market(file, offers, () => {
+    expect run_command("harvest offers.txt --kg 2450", input: "30 31\n") == CommandResult { stdout }
+    expect run_command("fit --cut '{whole}'", input: "30").stdout.ends_with("\nHOSO 30/40 per kg\n")
+  })
+}
+
 test "a reader that goes away ends the tool with 141" with scenarios {
   with_tool(() => {
     write_file("offers", "HLSO 21/25")
