@@ -312,3 +312,32 @@ test "such a comma is passed over only in a listed name" {
   expect reading_of("{name}: HOSO 30/40") == flagged_for(',')
   expect is_passed_over(farm_listing([name]), name)
 }
+
+test "an accented letter makes the same word, however it's typed" {
+  for code in 0x80..0x3100 {
+    c = Char.of(u32(code)) else continue
+    (joined, apart) = ("q{c}z", unicode.nfd("q{c}z"))
+    if joined == apart or not unicode.is_letter(c) { continue }
+    for (defined, typed) in [(joined, apart), (apart, joined)] {
+      file = "currency USD\ncut HOSO = 100% per kg: whole\nalias {defined} = max\n"
+      expect read_entries(Farm.parse(file), "{typed} 5 cartons: HOSO 30/40 1x2kg")[0].reading
+          is :offer(found)
+        and found.limits.maximum is some(:cartons(5))
+      expect Farm.parse(file + "term {typed} = again") fails _
+    }
+  }
+}
+
+test "an accent still counts, but its order among others and its letter's case don't" {
+  accented = Farm.parse(farm_text() + "alias l\u{1ed9}t = PUD\nalias \u{1f0} = PUD")
+  for word in ["lo\u{323}\u{302}t", "lo\u{302}\u{323}t", "L\u{d4}\u{323}T", "J\u{30c}"] {
+    expect read_entries(accented, "{word} 30/40")[0].reading == reading_of("PUD 30/40")
+  }
+
+  expect read_entries(accented, "{each("lot", "lo\u{302}t")} 30/40")[0].reading is :unreadable(_)
+}
+
+test "how an accent is typed doesn't decide what's a name" {
+  name = each("Cá Vàng", "Perú Mar", "É/S", "Ôg")
+  expect is_passed_over(example_farm(), each(unicode.nfc(name), unicode.nfd(name)))
+}
