@@ -24,6 +24,7 @@
 11. An offer that names a pallet is never promised part of one.
 12. A pallet changes no figure in `rank`, `fit` or `buyers`.
 13. An invisible character never changes an offer's figures without a flag, or brings back a comment.
+14. How an accent is typed never changes a figure, or whether an offer is flagged.
 
 ## Other rules that a user would notice
 - A count unit is unknown if neither the line nor the cut has one, or if the line names one that isn't
@@ -58,7 +59,7 @@
 - A flag's reason writes each invisible format character (Unicode's class Cf) by its code, as in
   `<U+200E>`. Only `isn't a listed buyer` comes before such a character as the reason.
 - A listed name is a name even if it's also a word of the farm's: after `buyer HOSO`, the line
-  `HOSO: 21/25` has no cut. An accent counts in a name, but not whether it's typed as its own character.
+  `HOSO: 21/25` has no cut.
 - If the farm lists buyers, a line that has no listed name and can't be read is flagged with
   `"…" isn't a listed buyer` when the text before its first colon has an unknown word.
 - If it lists none, text before a colon is read as part of the offer, which may get it flagged, if it

@@ -22,6 +22,9 @@ In all three, blank lines and lines that begin with `#` are skipped. A line ends
 or any other of Unicode's line ends. Invisible characters (Unicode's class Cf, such as a byte order mark)
 count as spaces at the start of a line or of a listed buyer's name. A quoted `> # Gone:` is no comment.
 
+An accent counts in a word or a name, but not whether it's typed as its own character. That goes for
+`--cut` and `--packing` too. Defining both forms is defining one twice, and offers are printed as typed.
+
 **The farm file** has the cuts and their yields and costs, the grades, currencies, abbreviations and buyers.
 It's `farm.txt` in the working folder, or `--farm FILE`. Start from [examples/farm.txt](examples/farm.txt),
 which explains each kind of line, and put in your own yields.

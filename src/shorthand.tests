@@ -132,6 +132,9 @@ test "a doubtful line is refused, with the reason" {
 
 test "a price with a minus sign isn't read as positive" {
   expect refusal("HLSO 21/25 {each("-9 USD", "-$0.50")}/kg") == "a price can't have a minus sign"
+
+  // U+037E is another way to type a semicolon.
+  expect refusal("HLSO 21/25\u{37e}-$9/kg") == "a price can't have a minus sign"
 }
 
 test "a dash only separates parts, unless it's the sign of the price" (seed: u64) {

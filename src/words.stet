@@ -61,9 +61,10 @@ fn kind_of(c: Char, follows_number: Bool, precedes_digit: Bool) -> Kind {
   if unicode.is_letter(c) { :letter } else { :symbol }
 }
 
-// Splits text into numbers, runs of letters and single symbols, in lower case.
+// Splits text into numbers, runs of letters and single symbols, in lower case. An accent gives the
+// same words whether or not it's typed as its own character.
 pub fn split(text: Str) -> List<Text> {
-  chars = unicode.lower(text).char_list()
+  chars = unicode.nfc(unicode.lower(text)).char_list()
   var words = List<Text>(), previous = Kind.space
   for index, c in chars {
     precedes_digit = chars.get(index + 1) is some(next) and next.is_digit()
@@ -82,7 +83,7 @@ pub fn split(text: Str) -> List<Text> {
 // The text from each minus sign up to the next. That's a dash that touches only what follows it,
 // which can't be seen once the text is split.
 pub fn after_minus_signs(text: Str) -> List<Text> {
-  chars = text.char_list()
+  chars = unicode.nfc(text).char_list()
   var pieces = List<Text>(), previous = Char(' ')
   for index, c in chars {
     is_minus = (c == '−' or unicode.category(c) is :dash_punctuation)
