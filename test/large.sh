@@ -42,6 +42,13 @@ test "$(grep -c '^ *2  *29.908 .*Buyer' out)" -eq "$fitting"
 left=$((999999999000 - fitting * 29908))
 test "$(awk '/left over/ { print $1 }' out | tr -d .)" = "$left"
 
+# One mistyped weight is found among all the others.
+{ cat pond; echo 283; } > mistyped
+code=0
+"$PROGRAM" harvest offers mistyped --kg 999999999 > out 2> err || code=$?
+test "$code" = 2
+grep -q 'line 200001: 283 g is more than five times the median' err
+
 # With every other buyer listed, the rest are flagged.
 awk 'BEGIN { for (i = 1; i <= 20000; i += 2) printf "buyer Buyer %d\n", i }' >> farm.txt
 code=0
