@@ -78,10 +78,7 @@ proof fn middle_decides(weight: Grams, animals: [Grams], in_order: [Grams]) {
 
   claim (weight.units > 5 * in_order[animals.size / 2].units) == dwarfs_most(weight, animals)
 
-  half = animals.size / 2
-  at = if weight.units > 5 * in_order[half].units { half + 1 } else { half }
-  count_join(in_order[..at], in_order[at..], animal => 5 * animal.units < weight.units)
-  prove dwarfs_most(weight, in_order) == (at > half)
+  prove dwarfs_most(weight, in_order) == (weight.units > 5 * in_order[animals.size / 2].units)
 }
 
 // The first weight that was probably mistyped, as 283 is for 28.3.
