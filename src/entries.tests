@@ -308,7 +308,7 @@ test "such a comma is the reason only if there's no other" {
 }
 
 test "such a comma is passed over only in a listed name" {
-  name = each("Acme ,5 Ltd", "Acme max ,50 cartons")
+  name = each("Acme ,5 Ltd", "Acme max ,50 cartons", "Acme max \u{200e},\u{200e}50 cartons")
   expect reading_of("{name}: HOSO 30/40") == flagged_for(',')
   expect is_passed_over(farm_listing([name]), name)
 }

@@ -111,12 +111,11 @@ pub fn has_number_ending_in_point(text: Str) -> Bool {
 // split.
 pub fn has_leading_comma(text: Str) -> Bool {
   if not text.has(',') { return false }
+  visible = without_invisibles(text)
   var previous = Char(' ')
-  for (at, c) in unicode.char_indices(text) {
-    if c == ',' and has_digit_at(text, at + 1) and (previous.is_space() or previous is ':' | '(') {
-      return true
-    }
-
+  for (at, c) in unicode.char_indices(visible) {
+    follows_gap = previous.is_space() or previous is ':' | '('
+    if c == ',' and follows_gap and has_digit_at(visible, at + 1) { return true }
     previous = c
   }
 
