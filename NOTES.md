@@ -1,9 +1,8 @@
 # Notes
 
 ## Open questions for the owner
-- Should an offer get its whole pallets when they come to less than its minimum? The pallet ticket
-  rounds down after the minimum is checked, so `min 121 cartons pallet 40 cartons` would get 120 of 122.
-  That breaks rule 10, so for now such an offer gets nothing.
+- Should a comma right before a digit flag its offer after `;`, `-`, `)` or another comma too? The ticket
+  doesn't name those, so `HOSO 30/40;,95 USD/lb` is priced at 95 a pound, with no flag.
 
 ## Rules that must always hold
 1. Glaze never counts as shrimp weight, in a price, a size, a limit or a cost.

@@ -27,7 +27,8 @@ An accent counts in a word or a name, but not whether it's typed as its own char
 
 **The farm file** has the cuts and their yields and costs, the grades, currencies, abbreviations and buyers.
 It's `farm.txt` in the working folder, or `--farm FILE`. Start from [examples/farm.txt](examples/farm.txt),
-which explains each kind of line, and put in your own yields.
+which explains each kind of line, and put in your own yields. A point in a rate is a decimal point, so
+`currency USD = 25.000` is 25, and not 25000.
 
 **A sample** is the live weights of single animals in grams, any number to a line. Don't number the
 rows: a bare row number, as in `30 29`, is taken for a weight. A number that ends with a point, as in
@@ -52,6 +53,9 @@ ranking needs a price. The parts may come in any order, and in upper or lower ca
 | Whether the pack, limits and price include the ice | `gross weight` (assumed) or `net weight` |
 | Whether pieces are counted with their ice | `real count` (without, and assumed) or `frozen count` |
 | Price | `USD 9/kg`, `78 EUR per carton`, or `@ 9/kg` in the farm's currency. Per kg, g, lb, oz, block, bag or carton |
+
+**Half of a wrapped offer can be sold.** If a mail breaks an offer over two lines, each is read by itself.
+The second may be flagged while the first is sold without its glaze or limits, so join them again.
 
 **A point may mark thousands,** so an offer is flagged if its price, or a pack weight in grams, has
 exactly three decimals and the last is 0, as in `VND 150.000/kg` or `6x1.800g`. `--packing` refuses
@@ -118,6 +122,8 @@ and pallet, whether its count unit is unknown, and which text is a buyer's name 
   figure in `rank`, `fit` or `buyers` is only tested.
 
 **Grading a sample**
+- **No sample is accepted with a weight of more than five times its median,** and no other weight is
+  found too heavy. The line and value in the message are only tested.
 - **`fit` and `buyers` count each sampled animal once,** under one grade or offer, or as fitting none.
   It's counted as fitting none only if that's so, and animals of equal weight go to the same place.
 - **`fit` gives an animal to the largest grade that it makes,** whatever the order of the grades in
@@ -156,5 +162,7 @@ wording the results.
 - Random files and offers test line ends, minus signs, thousands points and points after a row number.
   They test too that just the listed names are passed over, and that a colon after a well-formed part
   of an offer changes no figure. With no list, other text before a colon can be lost, as "The files" says.
+- Random offers test that an invisible character, wherever it goes, changes no figure without a flag and
+  brings back no comment, and which commas flag an offer. Accented letters are tested in both forms.
 - It isn't proved that the program never crashes, but that's tested on jumbled lines and the largest
   numbers.
