@@ -64,7 +64,8 @@ buyer meant thousands, as in `6x1.814g`.
 
 **A comma may be a decimal point,** as in `,95 USD/lb`. So one right before a digit flags the offer if it
 begins the line, or follows a space, `:` or `(`. `--packing`, samples and aliases refuse such a comma.
-After anything else but a digit it separates parts, as in `HOSO,30/40`.
+After anything else but a digit it separates parts, as in `HOSO,30/40`. That includes `;`, `-`, `)` and
+another comma, so `HOSO 30/40;,95 USD/lb` is priced at 95 a pound, with no flag.
 
 **An invisible character flags its offer,** unless it's at the line's start, in a buyer's name or in a
 word that the farm file defines. The reason gives the first one's code, as in
