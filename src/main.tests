@@ -793,6 +793,227 @@ test "a farm's word is found when its accent is typed separately, and is printed
   })
 }
 
+const three_cut_farm = """
+  currency USD
+  cut HOSO = 100% per kg: head on, shell on
+  cut HLSO = 65% per lb: headless, shell on
+  cut PUD = 54%: peeled
+  grades HLSO = U/15 21/25 26/30
+  grades HOSO = 40/50 30/40
+  alias $ = USD
+  alias head on = HOSO
+  cost HOSO = 0.30
+
+  """
+
+test "rank gives the first reason that applies to an offer" with scenarios {
+  input = """
+    PUD 30/40 ,95 USD/lb
+    HOSO 30/40 1x0.001g ,999999999 USD/block
+    HOSO 30/40 ,5% glaze
+    HOSO 30/40 ,95 USD/lb jumbo
+    HOSO 30/40 jumbo \u{200e},95 USD/lb
+    PUD 30/40
+    HOSO 30/40
+    PUD 41/50 1x0.001g 99% glaze $999999999/block
+    """
+  stdout = """
+    There are no offers to rank.
+
+    FLAGGED, and left out of the ranking:
+      Line 1: PUD 30/40 ,95 USD/lb
+        the count unit is unknown: ask whether it's per lb or per kg
+      Line 2: HOSO 30/40 1x0.001g ,999999999 USD/block
+        the price is too large to work out
+      Line 3: HOSO 30/40 ,5% glaze
+        can't tell what "," means here
+      Line 4: HOSO 30/40 ,95 USD/lb jumbo
+        can't tell what "jumbo" means here
+      Line 5: HOSO 30/40 jumbo ,95 USD/lb
+        can't tell what "<U+200E>" means here
+      Line 6: PUD 30/40
+        the count unit is unknown: ask whether it's per lb or per kg
+      Line 7: HOSO 30/40
+        no price is given
+      Line 8: PUD 41/50 1x0.001g 99% glaze $999999999/block
+        the count unit is unknown: ask whether it's per lb or per kg
+
+    """
+  with_tool(() => {
+    write_file("farm.txt", three_cut_farm)
+    expect run_command("rank", input: input) == CommandResult { exit_code: 1, stdout }
+  })
+}
+
+test "decode shows both a price that's too large and an unknown count unit" with scenarios {
+  input = """
+    PUD 41/50 1x0.001g 99% glaze $999999999/block
+    HOSO 30/40
+    """
+  stdout = """
+    Line 1: PUD 41/50 1x0.001g 99% glaze $999999999/block
+      cut      peeled (54% of the live weight)
+      size     41 to 50 pieces
+      packing  1 block of 0.001 g, with 0 kg of shrimp in all
+      glaze    99% ice, included in the stated weight; pieces are counted without it
+      price    USD 999999999 per block
+      FLAGGED  the price is too large to work out
+      FLAGGED  the count unit is unknown: ask whether it's per lb or per kg
+
+    Line 2: HOSO 30/40
+      cut          head on, shell on (100% of the live weight)
+      size         30 to 40 pieces per kilogram
+      glaze        none
+      live weight  25.000 to 33.334 g per animal
+
+    """
+  with_tool(() => {
+    write_file("farm.txt", three_cut_farm)
+    expect run_command("decode", input: input) == CommandResult { exit_code: 1, stdout }
+  })
+}
+
+test "after a semicolon, a dash is a minus sign but a comma only separates" with scenarios {
+  input = """
+    HOSO 30/40;-$9/kg
+    HOSO 30/40,-$9/kg
+    HOSO 30/40 - $7/kg
+    HOSO 30/40-$6/kg
+    HOSO (30/40)-$5/kg
+    HOSO 30/40;,95 USD/lb
+    HOSO 30/40:,95 USD/lb
+    """
+  stdout = """
+    Rank  USD/live kg  Live weight         Line  Offer
+       1     209.4391  25.000 to 33.334 g     6  HOSO 30/40;,95 USD/lb
+       2       7.0000  25.000 to 33.334 g     3  HOSO 30/40 - $7/kg
+       3       6.0000  25.000 to 33.334 g     4  HOSO 30/40-$6/kg
+       4       5.0000  25.000 to 33.334 g     5  HOSO (30/40)-$5/kg
+
+    FLAGGED, and left out of the ranking:
+      Line 1: HOSO 30/40;-$9/kg
+        a price can't have a minus sign
+      Line 2: HOSO 30/40,-$9/kg
+        a price can't have a minus sign
+      Line 7: HOSO 30/40:,95 USD/lb
+        can't tell what "," means here
+
+    """
+  with_tool(() => {
+    write_file("farm.txt", three_cut_farm)
+    expect run_command("rank", input: input) == CommandResult { exit_code: 1, stdout }
+  })
+}
+
+test "a listed name may have a comma, and an unlisted one is the first reason" with scenarios {
+  input = """
+    Acme ,5 Ltd: HOSO 30/40 $6/kg
+    Acme ,5 Ltd: HOSO 30/40 ,95 USD/lb
+    Nord: HOSO \u{200e}30/40 $6/kg
+    """
+  stdout = """
+    Rank  USD/live kg  Live weight         Line  Offer
+       1       6.0000  25.000 to 33.334 g     1  Acme ,5 Ltd: HOSO 30/40 $6/kg
+
+    FLAGGED, and left out of the ranking:
+      Line 2: Acme ,5 Ltd: HOSO 30/40 ,95 USD/lb
+        can't tell what "," means here
+      Line 3: Nord: HOSO 30/40 $6/kg
+        "Nord" isn't a listed buyer
+
+    """
+  with_tool(() => {
+    write_file("farm.txt", three_cut_farm + "buyer Acme ,5 Ltd")
+    expect run_command("rank", input: input) == CommandResult { exit_code: 1, stdout }
+  })
+}
+
+test "harvest keeps a limit whose word has an invisible character, or flags the offer"
+    with scenarios {
+  offers = """
+    upto 50 cartons: HOSO 30/40 10x2kg $9/kg
+    HOSO 30/40 10x2kg $8/kg min 121 cartons pallet 40 cartons
+    up\u{200c}to 50 cartons: HOSO 30/40 10x2kg $7/kg
+    Upto Foods: HOSO 30/40 10x2kg $6/kg
+    """
+  stdout = """
+    Cartons   Live kg  USD paid  USD cost   USD net  Offer
+         50  1000.000   7000.00    300.00   6700.00  up\u{200c}to 50 cartons: HOSO 30/40 10x2kg $7/kg
+         72  1440.000   8640.00    432.00   8208.00  Upto Foods: HOSO 30/40 10x2kg $6/kg
+               10.000                                (left over)
+             2450.000  15640.00    732.00  14908.00  (whole harvest)
+
+    FLAGGED, and left out of the ranking:
+      Line 1: upto 50 cartons: HOSO 30/40 10x2kg $9/kg
+        can't tell what "upto" means here
+
+    """
+  with_tool(() => {
+    write_file("farm.txt", three_cut_farm + "alias up\u{200c}to = max")
+    write_file("offers.txt", offers)
+    expect run_command("harvest offers.txt --kg 2450", input: "30 31\n")
+      == CommandResult { exit_code: 1, stdout }
+  })
+}
+
+test "fit grades a frozen count with its ice, to the milligram" with scenarios {
+  stdout = """
+    Animals  By weight  Sampled weights     Grade
+          2      37.4%  20.000 to 27.586 g  HOSO, 30 to 40 pieces per kilogram
+          2      28.3%  16.000 to 19.999 g  HOSO, 40 to 50 pieces per kilogram
+          2      34.3%  15.999 to 27.587 g  (fit none)
+          6     100.0%  15.999 to 27.587 g  (whole sample)
+
+    Offer lines:
+    HOSO 30/40 per kg 10x1kg 20% glaze frozen count
+    HOSO 40/50 per kg 10x1kg 20% glaze frozen count
+
+    """
+  with_tool(() => {
+    write_file("farm.txt", three_cut_farm)
+    expect run_command(
+      "fit --cut 'head on' --packing 'frozen count 20% glaze 10x1kg'",
+      input: "20 19.999 16 15.999 27.586 27.587\n",
+    ) == CommandResult { stdout }
+  })
+}
+
+test "buyers goes by a grade's exact edges, whatever the offer's limits" with scenarios {
+  offers = """
+    A: HOSO 30/40 10x2kg $6/kg
+    B: HLSO 21/25 10x1kg $10/kg max 1 carton pallet 40 cartons
+    C: HLSO 21/25 10% glaze $9/kg
+    D: PUD U/90 $99/kg
+    """
+  stdout = """
+    Animals  By weight  Sampled weights     Best offer
+          2      41.7%  27.914 to 34.891 g  B: HLSO 21/25 10x1kg $10/kg max 1 carton pallet 40 cartons (USD 6.5000/live kg)
+          2      35.1%  25.000 to 27.913 g  A: HOSO 30/40 10x2kg $6/kg (USD 6.0000/live kg)
+          1      23.2%  34.892 to 34.892 g  (fit none)
+          5     100.0%  25.000 to 34.892 g  (whole sample)
+
+    FLAGGED, and left out of the ranking:
+      Line 4: D: PUD U/90 $99/kg
+        the count unit is unknown: ask whether it's per lb or per kg
+
+    """
+  with_tool(() => {
+    write_file("farm.txt", three_cut_farm)
+    write_file("offers.txt", offers)
+    expect run_command("buyers offers.txt", input: "25 27.913 27.914 34.891 34.892\n")
+      == CommandResult { exit_code: 1, stdout }
+  })
+}
+
+test "a sample's unreadable word is named before its comma or a heavy weight" with scenarios {
+  wanted = "a weight such as 1.8, above 0 and below a billion, with at most 3 decimals"
+  with_tool(() => {
+    write_file("farm.txt", three_cut_farm)
+    expect run_command("fit", input: "30 900 31\n28 ,5 oz\n")
+      == refused("standard input, line 2: expected {wanted}, but found \"oz\"")
+  })
+}
+
 test "a reader that goes away ends the tool with 141" with scenarios {
   with_tool(() => {
     write_file("offers", "HLSO 21/25")
