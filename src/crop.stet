@@ -1,8 +1,9 @@
 // What a pond's crop can be sold as.
+import ./entries { Bid }
 import ./farm { Ladder }
 import ./measures { Grams }
 import ./offer { Offer, Packing }
-import ./ranking { Bid, Ranking }
+import ./ranking { Ranking }
 import ./sample { how_many }
 import ./sizing { Grade, Sizing }
 

@@ -1,9 +1,22 @@
-// A file of offers, one to a line. A line that can't be read doesn't stop the others.
+// A file of offers, one to a line, and why any of them is flagged. An offer's flag is the first of
+// these that applies:
+//
+// 1. Its buyer isn't listed.
+// 2. It has a stray invisible character. A later reason would puzzle someone who can't see that.
+// 3. Its shorthand can't be read.
+// 4. Its count unit is unknown.
+// 5. Its price is too large to work out.
+// 6. It has a comma that could begin a number.
+// 7. It has no price, which `decode` doesn't mind.
 import ./buyer { unlisted_buyer, without_buyer }
 import ./farm { Farm }
-import ./offer { Offer }
+import ./measures { Money }
+import ./offer { Offer, Price }
 import ./shorthand
-import ./words { Line, content_lines, has_leading_comma, not_understood }
+import ./sizing { Sizing }
+import ./words { Line, Unreadable, content_lines, has_invisible, has_leading_comma, not_understood }
+
+pub type Flag = unreadable(reason: Text) | unknown_count_unit | price_too_large | no_price
 
 pub type Reading = offer(Offer) | unreadable(reason: Text)
 
@@ -26,28 +39,84 @@ pub fn read_entries(farm: Farm, text: Str) -> List<Entry> {
 fn read_entry(farm: Farm, line: Line) -> Entry {
   claim result.line == line.number
 
-  text = line.text.words().list().join(" ")
-  unnamed = without_buyer(farm, line.text)
-  reading = Reading.offer(shorthand.read_offer(farm, unnamed)) catch e {
-    match unlisted_buyer(farm, text) {
-      some(name) => Reading.unreadable("\"{name}\" isn't a listed buyer")
-      none => Reading.unreadable(e.reason)
-    }
-  }
-
-  entry = Entry { line: line.number, text, reading }
-
-  // The comma is the reason only if there's no other. Only a listed name is trusted to have one.
-  has_comma = has_leading_comma(if farm.buyers.is_empty() { line.text } else { unnamed })
-  if has_comma and entry.is_fully_decoded() {
-    return Entry { ..entry, reading: :unreadable(not_understood(",").reason) }
-  }
-
-  entry
+  reading = Reading.offer(read_line(farm, line.text)) catch e { Reading.unreadable(e.reason) }
+  Entry { line: line.number, text: single_spaced(line.text), reading }
 }
 
-pub fn Entry.is_fully_decoded(self) -> Bool {
-  :offer(offer) = @reading else return false
-  is_price_too_large = offer.price is some(price) and offer.per_live_kilogram(price) is none
-  offer.count_unit is not none and not is_price_too_large
+fn single_spaced(text: Str) -> Text { text.words().list().join(" ") }
+
+fn read_line(farm: Farm, text: Str) -> Offer {
+  unnamed = without_buyer(farm, text)
+  offer = {
+    refuse_invisibles(farm, unnamed)
+    shorthand.read_offer(farm, unnamed)
+  } catch e {
+    name = unlisted_buyer(farm, text) else fail e
+    fail Unreadable { reason: "\"{single_spaced(name)}\" isn't a listed buyer" }
+  }
+
+  // Only a listed name is trusted to have such a comma.
+  has_comma = has_leading_comma(if farm.buyers.is_empty() { text } else { unnamed })
+  if has_comma and has_figures(offer) { fail not_understood(",") }
+  offer
 }
+
+fn refuse_invisibles(farm: Farm, text: Str) {
+  if not has_invisible(text) { return }
+  for word in farm.vocabulary.words_of(text) {
+    if has_invisible(word) and not farm.vocabulary.knows(word) { fail not_understood(word) }
+  }
+}
+
+// What an offer comes to in live shrimp. It has a live price just when it has a price.
+data Figures { sizing: Sizing, live_price: Money? }
+
+fn figures_of(offer: Offer) -> Figures {
+  sizing = sizing_of(offer)
+  price = offer.price else return Figures { sizing, live_price: none }
+  Figures { sizing, live_price: live_price_of(offer, price) }
+}
+
+pub fn sizing_of(offer: Offer) -> Sizing { offer.sizing() else fail Flag.unknown_count_unit }
+
+pub fn live_price_of(offer: Offer, price: Price) -> Money {
+  offer.per_live_kilogram(price) else fail Flag.price_too_large
+}
+
+fn has_figures(offer: Offer) -> Bool {
+  // An offer passes just when it has a count unit, and any price that it has can be worked out.
+  spec is_too_large = offer.price is some(price) and offer.per_live_kilogram(price) is none
+  claim result == (offer.count_unit is not none and not is_too_large)
+
+  _ = figures_of(offer) catch _ { return false }
+  true
+}
+
+// Whether `decode` shows the entry with no flag.
+pub fn Entry.is_fully_decoded(self) -> Bool { @reading is :offer(offer) and has_figures(offer) }
+
+// An entry that has no flag, with all that's needed to compare its offer with others and to serve
+// it.
+pub data Bid {
+  line: Int,
+  text: Text,
+  offer: Offer,
+  price: Price,
+  sizing: Sizing,
+  live_price: Money,
+}
+
+// Fails with the entry's flag, if it has one.
+pub fn Bid.new(entry: Entry) -> Bid {
+  offer = match entry.reading {
+    :offer(found) => found
+    :unreadable(reason) => fail Flag.unreadable(reason)
+  }
+
+  figures = figures_of(offer)
+  (some(price), some(live_price)) = (offer.price, figures.live_price) else fail Flag.no_price
+  Bid { line: entry.line, text: entry.text, offer, price, sizing: figures.sizing, live_price }
+}
+
+// The entry that the bid was made from.
+pub spec fn Bid.entry(self) -> Entry { Entry { line: @line, text: @text, reading: :offer(@offer) } }

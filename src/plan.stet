@@ -3,11 +3,11 @@ import ./cartons {
   cartons_taken, cents_paid, cents_spent, fills, grams_used, has_no_part_pallet, is_cost_of,
   is_within_limits,
 }
+import ./entries { Bid }
 import ./farm { Costs }
 import ./measures { Count, Grams, whole }
 import ./offer { Offer }
 import ./pond { Batch, Pond, parts_weighing }
-import ./ranking { Bid }
 import ./sample { how_many }
 
 // The money is in hundredths of the farm's currency.
@@ -22,18 +22,16 @@ pub data Sale {
 
 // The batches make the offer's grade, and are enough for its cartons.
 spec fn Sale.is_filled(self, parts_per_gram: Int) -> Bool {
-  @bid.entry.reading is :offer(offer)
-    and fills(@grams, offer, @cartons)
+  fills(@grams, @bid.offer, @cartons)
     and @batches.sum(batch => batch.parts) == @grams * parts_per_gram
     and every batch in @batches { @bid.sizing.fits(batch.weight) }
 }
 
 spec fn Sale.keeps_to_terms(self, costs: Costs) -> Bool {
-  @bid.entry.reading is :offer(offer)
-    and @cartons >= 1
-    and is_within_limits(offer, @cartons)
-    and has_no_part_pallet(offer, @cartons)
-    and is_cost_of(@cost, offer, costs.of_cut(offer.cut), @cartons)
+  @cartons >= 1
+    and is_within_limits(@bid.offer, @cartons)
+    and has_no_part_pallet(@bid.offer, @cartons)
+    and is_cost_of(@cost, @bid.offer, costs.of_cut(@bid.offer.cut), @cartons)
 }
 
 // The weights are live grams.
@@ -41,7 +39,7 @@ pub data Plan { sales: List<Sale>, left_over: i128, fit_none: i128, harvest: i12
 
 // What a live kilogram clears, in ten-thousandths of Money's unit, so that it isn't rounded.
 fn margin(bid: Bid, costs: Costs) -> i128 {
-  cut = bid.offer().cut
+  cut = bid.offer.cut
   i128(bid.live_price.units) * whole - i128(costs.of_cut(cut).units) * cut.cut_yield.units
 }
 
@@ -64,17 +62,16 @@ fn serve(edit pond: Pond, bid: Bid, costs: Costs) -> Sale? {
     }
   }
 
-  offer = bid.offer()
+  offer = bid.offer
   cartons = cartons_taken(offer, pond.grams_fitting(bid.sizing))
   if cartons == 0 { return none }
   grams = grams_used(offer, cartons)
-  price = offer.price else panic("a ranked offer has a price")
   Sale {
     bid,
     cartons,
     grams,
     batches: pond.draw(bid.sizing, grams),
-    paid: cents_paid(offer, price, cartons),
+    paid: cents_paid(offer, bid.price, cartons),
     cost: cents_spent(offer, costs.of_cut(offer.cut), cartons),
   }
 }
@@ -96,8 +93,7 @@ pub fn Plan.new(bids: [Bid], costs: Costs, animals: [Grams], kilograms: Count) -
   // No offer gets past its limits, in one sale or by being served twice, or gets part of a pallet.
   claim every sale in result.sales { sale.keeps_to_terms(costs) }
   claim every line: Int {
-    result.sales.count(sale => sale.bid.entry.line == line)
-      <= bids.count(bid => bid.entry.line == line)
+    result.sales.count(sale => sale.bid.line == line) <= bids.count(bid => bid.line == line)
   }
 
   claim every sale in result.sales { bids.has(sale.bid) }
@@ -113,8 +109,7 @@ pub fn Plan.new(bids: [Bid], costs: Costs, animals: [Grams], kilograms: Count) -
     }
 
     invariant every line: Int {
-      sales.count(sale => sale.bid.entry.line == line)
-        <= queue[..at].count(served => served.entry.line == line)
+      sales.count(sale => sale.bid.line == line) <= queue[..at].count(served => served.line == line)
     }
 
     if serve(edit pond, bid, costs) is some(sale) { sales.push(sale) }

@@ -1,18 +1,9 @@
 // Puts offers in order of what they pay per live kilogram.
-import ./entries { Entry, is_in_line_order }
+import ./entries { Bid, Entry, Flag, is_in_line_order }
 import ./measures { Count, Money }
 import ./offer { Limits, Offer, Price }
 import ./sizing { Sizing }
 
-// An offer that can be compared with others.
-pub data Bid { entry: Entry, sizing: Sizing, live_price: Money }
-
-pub fn Bid.offer(self) -> read Offer {
-  :offer(offer) = @entry.reading else panic("only an offer that was read is ranked")
-  offer
-}
-
-pub type Flag = unreadable(reason: Text) | unknown_count_unit | no_price | price_too_large
 pub data LeftOut { entry: Entry, flag: Flag }
 
 pub type Ranking { pub readonly bids: List<Bid>, pub readonly left_out: List<LeftOut> }
@@ -21,14 +12,11 @@ pub type Ranking { pub readonly bids: List<Bid>, pub readonly left_out: List<Lef
     every i in 0..j { @bids[i].live_price >= @bids[j].live_price }
   }
 
-type Verdict = ranked(Bid) | flagged(LeftOut)
-
 // The figures that a bid is ranked and matched by are those of its own offer.
-pub spec fn Bid.is_faithful(self) -> Bool {
-  @entry.reading is :offer(offer)
-    and offer.sizing() == @sizing
-    and offer.price is some(price)
-    and offer.per_live_kilogram(price) == @live_price
+pub spec fn is_faithful(bid: Bid) -> Bool {
+  bid.offer.sizing() == bid.sizing
+    and bid.offer.price == bid.price
+    and bid.offer.per_live_kilogram(bid.price) == bid.live_price
 }
 
 pub spec fn lacks_count_unit(entry: Entry) -> Bool {
@@ -40,19 +28,6 @@ pub spec fn is_complete(entry: Entry) -> Bool {
     and offer.count_unit is not none
     and offer.price is some(price)
     and offer.per_live_kilogram(price) is not none
-}
-
-fn judge(entry: Entry) -> Verdict {
-  offer = match entry.reading {
-    :offer(found) => found
-    :unreadable(reason) => return :flagged(LeftOut { entry, flag: :unreadable(reason) })
-  }
-
-  sizing = offer.sizing() else return :flagged(LeftOut { entry, flag: :unknown_count_unit })
-  price = offer.price else return :flagged(LeftOut { entry, flag: :no_price })
-  live_price =
-    offer.per_live_kilogram(price) else return :flagged(LeftOut { entry, flag: :price_too_large })
-  :ranked(Bid { entry, sizing, live_price })
 }
 
 // An offer's pallet doesn't change the figures that it's ranked and matched by.
@@ -71,22 +46,22 @@ pub fn rank(entries: [Entry]) -> Ranking {
     }
   }
 
-  claim every bid in result.bids { bid.is_faithful() and not lacks_count_unit(bid.entry) }
+  claim every bid in result.bids { is_faithful(bid) and not lacks_count_unit(bid.entry()) }
 
   // Every line is accounted for, and a complete offer is never left out.
   claim result.bids.size + result.left_out.size == entries.size
   claim every entry in entries {
-    result.bids.any(bid => bid.entry == entry) or result.left_out.any(left => left.entry == entry)
+    result.bids.any(bid => bid.entry() == entry) or result.left_out.any(left => left.entry == entry)
   }
 
   claim every left in result.left_out { not is_complete(left.entry) }
 
   // `decode` passes just the offers that are ranked, and those that lack only a price.
-  claim every bid in result.bids { bid.entry.is_fully_decoded() }
+  claim every bid in result.bids { bid.entry().is_fully_decoded() }
   claim every left in result.left_out { left.entry.is_fully_decoded() == (left.flag is :no_price) }
 
   // Nothing is made up.
-  claim every bid in result.bids { entries.has(bid.entry) }
+  claim every bid in result.bids { entries.has(bid.entry()) }
   claim every left in result.left_out { entries.has(left.entry) }
 
   // Bids that pay the same stay in the order of their lines.
@@ -94,7 +69,7 @@ pub fn rank(entries: [Entry]) -> Ranking {
     every j in 0..result.bids.size {
       every i in 0..j {
         result.bids[i].live_price > result.bids[j].live_price
-          or result.bids[i].entry.line < result.bids[j].entry.line
+          or result.bids[i].line < result.bids[j].line
       }
     }
   }
@@ -103,20 +78,17 @@ pub fn rank(entries: [Entry]) -> Ranking {
   for at, entry in entries {
     invariant if is_in_line_order(entries) {
       every bid in bids {
-        every later in entries[at..] { bid.entry.line < later.line }
+        every later in entries[at..] { bid.line < later.line }
       }
     }
 
     invariant if is_in_line_order(entries) {
       every j in 0..bids.size {
-        every i in 0..j { bids[i].entry.line < bids[j].entry.line }
+        every i in 0..j { bids[i].line < bids[j].line }
       }
     }
 
-    match judge(entry) {
-      :ranked(bid) => bids.push(bid)
-      :flagged(left) => left_out.push(left)
-    }
+    bids.push(Bid(entry)) catch flag { left_out.push(LeftOut { entry, flag }) }
   }
 
   bids.sort_by(bid => -i128(bid.live_price.units))

@@ -10,7 +10,7 @@ test "the highest quote isn't the best offer, and ties keep their order" {
     "HOSO 30/40 €6.10/kg",         // 6.588
     "HLSO 21/25 10% glaze $9/kg",  // 6.50
   ])
-  expect found.bids.map(bid => bid.entry.line) == [3, 2, 4, 1]
+  expect found.bids.map(bid => bid.line) == [3, 2, 4, 1]
 }
 
 test "an offer with its count unit before the colon isn't ranked by the cut's usual unit" {

@@ -2,12 +2,12 @@
 // characters in it.
 import unicode { format_table }
 import ./crop { Fit }
-import ./entries { Entry }
+import ./entries { Bid, Entry, Flag, live_price_of, sizing_of }
 import ./farm { Farm }
 import ./measures { Grams, short_text }
 import ./offer { Limit, Limits, Offer, Packing, Price }
 import ./plan { Plan }
-import ./ranking { Bid, Flag, LeftOut, Ranking }
+import ./ranking { LeftOut, Ranking }
 import ./sizing { Sizing }
 import ./words { is_invisible }
 
@@ -23,7 +23,7 @@ pub fn decoded(farm: Farm, entries: [Entry]) -> Text {
 fn decoded_entry(farm: Farm, entry: Entry) -> Text {
   rows: List<List<Text>> = match entry.reading {
     :offer(offer) => offer_rows(farm, offer)
-    :unreadable(reason) => [["  FLAGGED", explained(:unreadable(reason))]]
+    :unreadable(reason) => [flag_row(:unreadable(reason))]
   }
 
   paragraph("Line {entry.line}: {entry.text}") + format_table(rows, [])
@@ -38,19 +38,24 @@ fn offer_rows(farm: Farm, offer: Offer) -> List<List<Text>> {
   if limits_in_words(offer.limits) is some(amount) { rows.push(["  amount", amount]) }
   if offer.price is some(price) {
     rows.push(["  price", price_in_words(price)])
-    rows.push(match offer.per_live_kilogram(price) {
-      some(live) => ["  live price", "{farm.currency.code} {live} per kg"]
-      none => ["  FLAGGED", explained(:price_too_large)]
-    })
+    rows.push(live_price_row(farm, offer, price))
   }
 
-  rows.push(match offer.sizing() {
-    some(sizing) => ["  live weight", "{live_weight(sizing)} per animal"]
-    none => ["  FLAGGED", explained(:unknown_count_unit)]
-  })
-
+  rows.push(live_weight_row(offer))
   rows
 }
+
+fn live_price_row(farm: Farm, offer: Offer, price: Price) -> List<Text> {
+  live_price = live_price_of(offer, price) catch flag { return flag_row(flag) }
+  ["  live price", "{farm.currency.code} {live_price} per kg"]
+}
+
+fn live_weight_row(offer: Offer) -> List<Text> {
+  sizing = sizing_of(offer) catch flag { return flag_row(flag) }
+  ["  live weight", "{live_weight(sizing)} per animal"]
+}
+
+fn flag_row(flag: Flag) -> List<Text> { ["  FLAGGED", explained(flag)] }
 
 fn explained(flag: Flag) -> Text {
   match flag {
@@ -139,13 +144,7 @@ pub fn ranked(farm: Farm, ranking: Ranking) -> Text {
     ["Rank", "{farm.currency.code}/live kg", "Live weight", "Line", "Offer"],
   ]
   for index, bid in ranking.bids {
-    rows.push([
-      "{index + 1}",
-      "{bid.live_price}",
-      live_weight(bid.sizing),
-      "{bid.entry.line}",
-      bid.entry.text,
-    ])
+    rows.push(["{index + 1}", "{bid.live_price}", live_weight(bid.sizing), "{bid.line}", bid.text])
   }
 
   listing: Text = if ranking.bids.is_empty() {
@@ -181,7 +180,7 @@ pub fn offer_lines(lines: [Text]) -> Text {
 // Shows how a sample is best shared among the ranked offers.
 pub fn buyers(farm: Farm, animals: [Grams], fit: Fit<Bid>, left_out: [LeftOut]) -> Text {
   listing = fit_table(animals, fit, "Best offer", bid => {
-    "{bid.entry.text} ({farm.currency.code} {bid.live_price}/live kg)"
+    "{bid.text} ({farm.currency.code} {bid.live_price}/live kg)"
   })
 
   listing + left_out_section(left_out)
@@ -215,8 +214,8 @@ pub fn harvest(farm: Farm, plan: Plan, left_out: [LeftOut]) -> Text {
     ["Cartons", "Live kg", "{code} paid", "{code} cost", "{code} net", "Offer"],
   ]
   for sale in plan.sales {
-    cartons: Text = if sale.bid.offer().packing.pack is none { "-" } else { "{sale.cartons}" }
-    rows.push(sold_row(cartons, sale.grams, sale.paid, sale.cost, sale.bid.entry.text))
+    cartons: Text = if sale.bid.offer.packing.pack is none { "-" } else { "{sale.cartons}" }
+    rows.push(sold_row(cartons, sale.grams, sale.paid, sale.cost, sale.bid.text))
   }
 
   for (grams, title) in [(plan.left_over, "(left over)"), (plan.fit_none, "(fit none)")] {

@@ -49,7 +49,6 @@ fn count_unit(stated: StatedUnit, cut: Cut) -> CountUnit? {
 }
 
 pub fn read_offer(farm: Farm, text: Str) -> Offer {
-  refuse_invisibles(farm, text)
   draft = read_parts(farm, text)
   cut = draft.cut else fail Unreadable { reason: "no cut is given" }
   grade = draft.grade else fail Unreadable { reason: "no grade is given" }
@@ -73,14 +72,6 @@ pub fn read_offer(farm: Farm, text: Str) -> Offer {
     packing: draft.packing,
     price,
     limits: draft.limits,
-  }
-}
-
-// This comes before any other reason, which would make no sense to someone who can't see its cause.
-fn refuse_invisibles(farm: Farm, text: Str) {
-  if not has_invisible(text) { return }
-  for word in farm.vocabulary.words_of(text) {
-    if has_invisible(word) and not farm.vocabulary.knows(word) { fail not_understood(word) }
   }
 }
 
