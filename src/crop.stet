@@ -1,6 +1,6 @@
 // What a pond's crop can be sold as.
 import ./entries { Bid }
-import ./farm { Ladder }
+import ./ladder { Ladder }
 import ./measures { Grams }
 import ./offer { Offer, Packing }
 import ./ranking { Ranking }

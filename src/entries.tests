@@ -1,5 +1,6 @@
 import random
 import unicode
+import ./farm_file { parse_farm }
 import ./helpers { example_farm, farm_text, random_invisible }
 import ./market { random_parts }
 
@@ -136,7 +137,7 @@ test "no currency sign is passed over, and no other way to type what isn't" {
 test "no English word for a unit, the glaze or a currency is passed over" {
   words = "pound pounds kilo kilos kilogram kilograms kilogramme kilogrammes gram grams gramme"
     + " grammes ounce ounces catty catties percent pct glazing deglazed nett dollars euros"
-  bare = Farm.parse("currency USD\ncut HOSO = 100% per kg: whole")
+  bare = parse_farm("currency USD\ncut HOSO = 100% per kg: whole")
   for word in words.words() { expect not is_passed_over(bare, "Acme {word} Ltd") }
 }
 
@@ -155,13 +156,13 @@ test "ordinary names in any script are passed over" {
 
 test "a doubtful name is passed over once the farm file has it as a term" {
   name = each("Oz Seafoods", "J. G. Smith", "Smith/Jones", "Acme (UK)", "Pound & Sons")
-  listed = Farm.parse(farm_text() + "term {name} = a buyer")
+  listed = parse_farm(farm_text() + "term {name} = a buyer")
   expect not is_passed_over(example_farm(), name)
   expect is_passed_over(listed, name) and not is_passed_over(listed, "{name} (pounds)")
 }
 
 fn farm_listing(names: [Text]) -> Farm {
-  Farm.parse(farm_text() + names.map(name => "buyer {name}\n").join(""))
+  parse_farm(farm_text() + names.map(name => "buyer {name}\n").join(""))
 }
 
 // Most of these mean something in an offer or in the farm file.
@@ -229,7 +230,7 @@ fn flagged_for(c: Char) -> Reading { :unreadable("can't tell what \"{c}\" means 
 
 test "wherever an invisible character goes, the offer is flagged or means the same" (seed: u64) {
   var rng = random.new(seed)
-  joining = Farm.parse(farm_text() + "alias up\u{200c}to = max")
+  joining = parse_farm(farm_text() + "alias up\u{200c}to = max")
   parts = random_parts(edit rng)
     .map(part => if rng.chance(0.5) { part.replace("max", "up\u{200c}to") } else { part })
   line = "{rng.choice(["", "Acme "]) else never}{parts[0]}: {parts[1..].join(" ")}"
@@ -263,7 +264,7 @@ test "an unlisted buyer is a reason before an invisible character is" {
 }
 
 test "an invisible character may be part of a farm's word" {
-  joining = Farm.parse(farm_text() + "alias up\u{200c}to = max")
+  joining = parse_farm(farm_text() + "alias up\u{200c}to = max")
   line = "50 cartons: HOSO 30/40 10x2kg"
   expect read_entries(joining, "up\u{200c}to {line}")[0].reading == reading_of("max {line}")
   expect read_entries(joining, "up\u{200c}to \u{200e}{line}")[0].reading == flagged_for('\u{200e}')
@@ -271,7 +272,7 @@ test "an invisible character may be part of a farm's word" {
 
 test "a limit isn't taken for a name because only the farm's word has an invisible character" {
   word = each("\u{200e}upto", "up\u{200c}to", "upto\u{200e}")
-  marked = Farm.parse(farm_text() + "alias {word} = max")
+  marked = parse_farm(farm_text() + "alias {word} = max")
   expect not is_passed_over(marked, "{each("", "\u{200e}")}upto 50 cartons")
   expect is_passed_over(marked, "Upto Foods")
 }
@@ -320,16 +321,16 @@ test "an accented letter makes the same word, however it's typed" {
     if joined == apart or not unicode.is_letter(c) { continue }
     for (defined, typed) in [(joined, apart), (apart, joined)] {
       file = "currency USD\ncut HOSO = 100% per kg: whole\nalias {defined} = max\n"
-      expect read_entries(Farm.parse(file), "{typed} 5 cartons: HOSO 30/40 1x2kg")[0].reading
+      expect read_entries(parse_farm(file), "{typed} 5 cartons: HOSO 30/40 1x2kg")[0].reading
           is :offer(found)
         and found.limits.maximum is some(:cartons(5))
-      expect Farm.parse(file + "term {typed} = again") fails _
+      expect parse_farm(file + "term {typed} = again") fails _
     }
   }
 }
 
 test "an accent still counts, but its order among others and its letter's case don't" {
-  accented = Farm.parse(farm_text() + "alias l\u{1ed9}t = PUD\nalias \u{1f0} = PUD")
+  accented = parse_farm(farm_text() + "alias l\u{1ed9}t = PUD\nalias \u{1f0} = PUD")
   for word in ["lo\u{323}\u{302}t", "lo\u{302}\u{323}t", "L\u{d4}\u{323}T", "J\u{30c}"] {
     expect read_entries(accented, "{word} 30/40")[0].reading == reading_of("PUD 30/40")
   }

@@ -5,6 +5,7 @@ import system
 import ./crop
 import ./entries { read_entries }
 import ./farm { Farm }
+import ./farm_file { parse_farm }
 import ./measures { Count }
 import ./plan { Plan }
 import ./ranking
@@ -82,7 +83,7 @@ fn read_farm(file: cli.File?) -> Farm {
     none => read_source("farm.txt", "farm.txt")
   }
 
-  source.parse(text => Farm.parse(text))
+  source.parse(text => parse_farm(text))
 }
 
 fn decode(farm: Farm, offers: Source) -> Outcome {

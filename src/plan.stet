@@ -3,10 +3,9 @@ import ./cartons {
   cartons_taken, cents_paid, cents_spent, fills, grams_used, has_no_part_pallet, is_cost_of,
   is_within_limits,
 }
+import ./costs { Costs }
 import ./entries { Bid }
-import ./farm { Costs }
 import ./measures { Count, Grams, whole }
-import ./offer { Offer }
 import ./pond { Batch, Pond, parts_weighing }
 import ./sample { how_many }
 

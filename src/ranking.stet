@@ -1,8 +1,7 @@
 // Puts offers in order of what they pay per live kilogram.
 import ./entries { Bid, Entry, Flag, is_in_line_order }
-import ./measures { Count, Money }
+import ./measures { Count }
 import ./offer { Limits, Offer, Price }
-import ./sizing { Sizing }
 
 pub data LeftOut { entry: Entry, flag: Flag }
 

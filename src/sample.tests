@@ -1,4 +1,4 @@
-import ./measures { Count, short_text }
+import ./measures { Count }
 import ./sizing { Grade }
 
 test "weights may be in a row or a column" {

@@ -1,11 +1,11 @@
 // Reads an offer line, whose parts may come in any order. A word that isn't understood refuses the
 // whole line, since it might have changed the size or the price.
 import ./farm { Farm }
-import ./measures { Amount, Count, CountUnit, Glaze, Money, Quantity, Thousandths, WeightUnit }
+import ./measures { Amount, Count, CountUnit, Glaze, Money, WeightUnit }
 import ./offer { Currency, Cut, Limit, Limits, Lot, Offer, Pack, Packing, Price }
 import ./sizing { Grade }
 import ./words {
-  Unreadable, Words, after_minus_signs, has_invisible, has_leading_comma, is_number, not_understood,
+  Unreadable, Words, after_minus_signs, has_leading_comma, is_number, not_understood,
 }
 
 table Part | title: Str {

@@ -1,3 +1,4 @@
+import ./farm_file { parse_farm }
 import ./helpers { example_farm, farm_text }
 import ./measures { CountUnit }
 import ./offer { Packing }
@@ -22,7 +23,7 @@ test "any grade and packing can be written, and reads back the same" (
 }
 
 test "a line that an alias would change isn't written" {
-  odd = Farm.parse(farm_text() + "alias HLSO 21 = HOSO 21")
+  odd = parse_farm(farm_text() + "alias HLSO 21 = HOSO 21")
   expect offer_line(odd, read_offer(odd, "21/25 HLSO")) fails Unreadable { .. }
 }
 
@@ -34,12 +35,12 @@ test "a line reads back the same with a list of buyers, even one that has the li
   base = read_offer(example, "HLSO 1/2")
   wanted = Offer { ..base, grade, packing: Packing { ..packing, terms: [] } }
   line = offer_line(example, wanted)
-  listing = Farm.parse(farm_text() + "buyer HLSO\nbuyer {line}")
+  listing = parse_farm(farm_text() + "buyer HLSO\nbuyer {line}")
   expect offer_line(listing, wanted) == line
   expect read_entries(listing, line)[0].reading == :offer(wanted)
 }
 
 test "a line whose start would pass for a listed buyer isn't written" {
-  odd = Farm.parse(farm_text() + "cut A:HLSO = 50% per lb: a cut\nbuyer A")
+  odd = parse_farm(farm_text() + "cut A:HLSO = 50% per lb: a cut\nbuyer A")
   expect offer_line(odd, read_offer(odd, "A:HLSO 21/25")) fails Unreadable { .. }
 }

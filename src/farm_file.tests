@@ -21,7 +21,7 @@ test "aliases are spelled out, and the longest name wins" {
 }
 
 fn refusal(line: Str) -> Text {
-  _ = Farm.parse("currency USD\ncut A = 50% per lb: a cut\n{line}") catch BadLine(bad) {
+  _ = parse_farm("currency USD\ncut A = 50% per lb: a cut\n{line}") catch BadLine(bad) {
     expect bad.number == 3
     return bad.reason
   }
@@ -54,20 +54,20 @@ test "an alias can't hide a comma that could begin a number" {
 }
 
 test "the farm's own currency is required" {
-  expect Farm.parse("currency EUR = 1.08") fails Unreadable { .. }
+  expect parse_farm("currency EUR = 1.08") fails Unreadable { .. }
 }
 
 test "grades are put in order of size, and need a count unit" {
   text = "currency USD\ncut A = 50% per lb: a cut\ngrades A = 21/25, U/15, 16/20, 13/15, U/10"
-  expect Farm.parse(text).ladder(none).grades.map(grade => grade.code()).join(" ")
+  expect parse_farm(text).ladder(none).grades.map(grade => grade.code()).join(" ")
     == "U/10 13/15 U/15 16/20 21/25"
-  expect Farm.parse(text.replace(" per lb", "")) fails BadLine { number: 3, .. }
+  expect parse_farm(text.replace(" per lb", "")) fails BadLine { number: 3, .. }
 }
 
 test "a cut's unit is read as it's written, and is that of its grades" {
   unit = each(CountUnit.all)
   text = "currency USD\ncut A = 62.5% {each("per ", "/")}{unit.name}: a cut\ngrades A = 21/25"
-  ladder = Farm.parse(text).ladder("a")
+  ladder = parse_farm(text).ladder("a")
   expect ladder.cut == Cut { code: "A", meaning: "a cut", cut_yield: 62.5, usual_unit: unit }
   expect ladder.unit == unit
 }
@@ -81,13 +81,13 @@ test "no word that an offer is read by can be redefined" {
 }
 
 test "a cut has one line of grades, and a rate is a plain number" {
-  expect Farm.parse(farm_text() + "grades H/L = 8/12") fails BadLine {
+  expect parse_farm(farm_text() + "grades H/L = 8/12") fails BadLine {
     reason: "HLSO already has grades",
     ..,
   }
 
   expect refusal("currency EUR = {each("1,08", "", "1.000000001")}").starts_with("a rate must be")
-  expect Farm.parse("currency USD").ladder(none) fails Unreadable { .. }
+  expect parse_farm("currency USD").ladder(none) fails Unreadable { .. }
 }
 
 test "a buyer's name has to be one that can begin an offer, and is listed once" {
@@ -95,7 +95,7 @@ test "a buyer's name has to be one that can begin an offer, and is listed once" 
   expect refusal("buyer #1 Seafoods") == "a buyer's name can't begin with #"
   expect refusal("buyer {each("Acme:", "A:B", "Acme = a buyer", "Acme=", "=")}")
     == "a buyer's name can't have : or ="
-  expect Farm.parse("currency USD\nbuyer Peña Ltd\nbuyer  PEN\u{303}A\u{a0} ltd") fails BadLine {
+  expect parse_farm("currency USD\nbuyer Peña Ltd\nbuyer  PEN\u{303}A\u{a0} ltd") fails BadLine {
     number: 3,
     ..,
   }
@@ -104,8 +104,8 @@ test "a buyer's name has to be one that can begin an offer, and is listed once" 
 test "invisible characters before a line or a buyer's name make no difference" (seed: u64) {
   var rng = random.new(seed)
   indent = random_indent(edit rng)
-  expect Farm.parse(farm_text().replace("\n", "\n{indent}") + "buyer {indent}Acme")
-    == Farm.parse(farm_text() + "buyer Acme")
+  expect parse_farm(farm_text().replace("\n", "\n{indent}") + "buyer {indent}Acme")
+    == parse_farm(farm_text() + "buyer Acme")
   expect refusal("buyer {indent}") == "the name is missing"
   expect refusal("buyer {indent}#1 Seafoods") == "a buyer's name can't begin with #"
 }
@@ -113,12 +113,12 @@ test "invisible characters before a line or a buyer's name make no difference" (
 test "listing a buyer defines no word, and clashes with none" {
   name = each("HLSO", "kg", "USD", "head on", "21", "Acme #2")
   text = each("buyer {name}\n{farm_text()}", "{farm_text()}buyer {name}")
-  expect Farm.parse(text).vocabulary == example_farm().vocabulary
+  expect parse_farm(text).vocabulary == example_farm().vocabulary
 }
 
 test "a cut has the cost on its line, or else 0" {
   (text, cost) = each(("0", Money.units(0)), ("999999999.9999", Money.units(9_999_999_999_999)))
-  costing = Farm.parse(farm_text() + "cost {each("P&D", "pd")} = {text}")
+  costing = parse_farm(farm_text() + "cost {each("P&D", "pd")} = {text}")
   expect costing.costs.of_cut(costing.vocabulary.cut_named("P&D")) == cost
   expect costing.costs.of_cut(costing.vocabulary.cut_named("HLSO")) == 0.8
   expect costing.costs.of_cut(costing.vocabulary.cut_named("PUD")) == 0
@@ -128,7 +128,7 @@ test "a cost is a plain number, and comes once, below its cut" {
   value = each("", "=", "= -1", "= 1000000000", "= 0.00001", "= 0,80", "= USD 1", "= 1/kg")
   expect refusal("cost A {value}").starts_with("a cost must be 0 or more")
   expect refusal("cost B = 1\ncut B = 50%: b") == "\"B\" hasn't been defined as a cut"
-  expect Farm.parse(farm_text() + "cost P&D = 0\ncost PD = 0") fails BadLine {
+  expect parse_farm(farm_text() + "cost P&D = 0\ncost PD = 0") fails BadLine {
     reason: "P&D already has a cost",
     ..,
   }
