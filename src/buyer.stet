@@ -23,7 +23,7 @@ pub fn unlisted_buyer(farm: Farm, text: Str) -> Str? {
 // invisible character mustn't hide that, whether it's in the text or in one of the farm's words.
 fn passes_for_name(farm: Farm, name: Str) -> Bool {
   if has_invisible(name) and reads_as_offer(farm, without_invisibles(name)) { return false }
-  if farm.spellings.respell(name) is some(respelled) and reads_as_offer(farm, respelled) {
+  if farm.vocabulary.respell(name) is some(respelled) and reads_as_offer(farm, respelled) {
     return false
   }
 

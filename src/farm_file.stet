@@ -2,11 +2,13 @@
 // have no value. examples/farm.txt shows each kind.
 import unicode
 import ./costs { Costs }
-import ./farm { Buyers, Farm, Meaning, Spellings, Vocabulary }
+import ./farm { Buyers, Farm }
 import ./ladder { Ladder }
 import ./measures { Cost, CountUnit, Factor, Money, Rate, Yield }
 import ./offer { Currency, Cut, Term }
+import ./shorthand { built_in }
 import ./sizing { Grade }
+import ./vocabulary { Vocabulary }
 import ./words {
   BadLine, Unreadable, Words, content_lines, has_leading_comma, not_understood, split, trimmed,
 }
@@ -63,17 +65,11 @@ fn read_cost(value: Str) -> Cost {
 
 // A farm whose file is still being read.
 type Draft {
-  vocabulary: Vocabulary = Vocabulary(),
-  spellings: Spellings = Spellings(),
+  vocabulary: Vocabulary = Vocabulary(built_in),
   currency: Currency? = none,
   ladders: List<Ladder> = [],
   buyers: Buyers = Buyers(),
   costs: Costs = Costs(),
-}
-
-fn Draft.define(edit self, name: Str, take meaning: Meaning) {
-  @vocabulary.define(name, meaning)
-  @spellings.add(name)
 }
 
 // The currency that has no rate is the farm's own.
@@ -87,7 +83,7 @@ fn Draft.add_currency(edit self, code: Str, rate: Str?) {
     @currency = currency
   }
 
-  @define(code, :currency(currency))
+  @vocabulary.define(code, :currency(currency))
 }
 
 fn Draft.add_ladder(edit self, name: Str, value: Str) {
@@ -114,11 +110,11 @@ fn Draft.add_line(edit self, line: Str) {
   name = unicode.trim(head.trim_prefix(kind))
   match kind {
     "currency" => @add_currency(name, value)
-    "cut" => @define(name, :cut(read_cut(name, value else "")))
+    "cut" => @vocabulary.define(name, :cut(read_cut(name, value else "")))
     "grades" => @add_ladder(name, value else "")
     "cost" => @costs.add(@vocabulary.cut_named(name), read_cost(value else ""))
-    "term" => @define(name, :term(Term { code: name, meaning: read_meaning(value) }))
-    "alias" => @define(name, :alias(read_alias(@vocabulary, value else "")))
+    "term" => @vocabulary.define(name, :term(Term { code: name, meaning: read_meaning(value) }))
+    "alias" => @vocabulary.define(name, :alias(read_alias(@vocabulary, value else "")))
     "buyer" => @buyers.add(trimmed(line.trim_prefix(kind)))
     else => fail Unreadable {
       reason: "a line must begin with currency, cut, grades, cost, term, alias or buyer",
@@ -136,7 +132,6 @@ pub fn parse_farm(text: Str) -> Farm {
     else fail Unreadable { reason: "it needs the farm's own currency, as in \"currency USD\"" }
   Farm {
     vocabulary: draft.vocabulary,
-    spellings: draft.spellings,
     currency,
     ladders: draft.ladders,
     buyers: draft.buyers,

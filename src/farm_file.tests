@@ -1,5 +1,6 @@
 import random
 import ./helpers { example_farm, farm_text, random_indent }
+import ./vocabulary { Meaning }
 
 test "a cut has its yield, and may have a usual unit" {
   vocabulary = example_farm().vocabulary

@@ -5,8 +5,16 @@ import ./measures { Amount, Count, CountUnit, Glaze, Money, WeightUnit }
 import ./offer { Currency, Cut, Limit, Limits, Lot, Offer, Pack, Packing, Price }
 import ./sizing { Grade }
 import ./words {
-  Unreadable, Words, after_minus_signs, has_leading_comma, is_number, not_understood,
+  Unreadable, Words, after_minus_signs, has_leading_comma, is_number, not_understood, split,
 }
+
+// The words that an offer can use without the farm file, which therefore can't redefine them.
+pub const built_in = Set.of(
+  split(
+    "g kg kgs oz lb lbs per pcs pieces ct count u x × % glaze glazed no net gross weight frozen real"
+      + " block bag carton cartons min max pallet @ / - , ; : ( )"
+  )
+)
 
 table Part | title: Str {
   cut      | "the cut"
