@@ -1,45 +1,71 @@
 // Tells a buyer's name from the start of an offer. Unless the farm lists its buyers, this can't be
 // exact. In doubt the text is kept, since a flag gets noticed and a dropped unit doesn't.
 import unicode
-import ./farm { Farm }
-import ./shorthand { begins_grade, weight_unit }
-import ./words { Words, has_invisible, is_number, split, without_invisibles }
+import ./measures { weight_unit }
+import ./vocabulary { Vocabulary }
+import ./words { Unreadable, Words, has_invisible, is_number, split, without_invisibles }
 
-pub fn without_buyer(farm: Farm, text: Str) -> Text {
+// The buyers that the farm lists. Their names aren't words of its vocabulary.
+pub type Buyers { keys: Set<Text> = Set() }
+
+pub fn Buyers.new() -> Buyers { Buyers {} }
+
+pub fn Buyers.is_empty(self) -> Bool { @keys.is_empty() }
+
+pub fn Buyers.has(self, name: Str) -> Bool { @keys.has(buyer_key(name)) }
+
+// Case and extra spaces make no difference to a name.
+fn buyer_key(name: Str) -> Text { unicode.name_key(unicode.words(name).join(" ")) }
+
+pub fn Buyers.add(edit self, name: Str) {
+  if name.is_empty() { fail Unreadable { reason: "the name is missing" } }
+  if name.starts_with("#") {
+    fail Unreadable { reason: "a buyer's name can't begin with #" }
+  }
+
+  if name.has(':') or name.has('=') {
+    fail Unreadable { reason: "a buyer's name can't have : or =" }
+  }
+
+  if not @keys.add(buyer_key(name)) { fail Unreadable { reason: "\"{name}\" is listed twice" } }
+}
+
+// An offer's line, less its buyer's name if it begins with one.
+pub fn Buyers.without_name(self, vocabulary: Vocabulary, text: Str) -> Str {
   (name, some(rest)) = text.cut(':') else return text
-  is_name = if farm.buyers.is_empty() { passes_for_name(farm, name) } else { farm.buyers.has(name) }
+  is_name = if @is_empty() { passes_for_name(vocabulary, name) } else { @has(name) }
   if is_name { rest } else { text }
 }
 
-// The text before the first colon, if it may be a buyer that's missing from the farm's list.
-pub fn unlisted_buyer(farm: Farm, text: Str) -> Str? {
+// The text before the first colon, if it may be a buyer that's missing from the list.
+pub fn Buyers.unlisted_name(self, vocabulary: Vocabulary, text: Str) -> Str? {
   (name, some(_)) = text.cut(':') else return none
-  if farm.buyers.is_empty() or farm.buyers.has(name) { return none }
-  if farm.vocabulary.words_of(name).all(word => farm.vocabulary.knows(word)) { return none }
+  if @is_empty() or @has(name) { return none }
+  if vocabulary.words_of(name).all(word => vocabulary.knows(word)) { return none }
   unicode.trim(name)
 }
 
 // With no list, what comes before a colon is a name unless it reads as part of the offer. An
 // invisible character mustn't hide that, whether it's in the text or in one of the farm's words.
-fn passes_for_name(farm: Farm, name: Str) -> Bool {
-  if has_invisible(name) and reads_as_offer(farm, without_invisibles(name)) { return false }
-  if farm.vocabulary.respell(name) is some(respelled) and reads_as_offer(farm, respelled) {
+fn passes_for_name(vocabulary: Vocabulary, name: Str) -> Bool {
+  if has_invisible(name) and reads_as_offer(vocabulary, without_invisibles(name)) { return false }
+  if vocabulary.respell(name) is some(respelled) and reads_as_offer(vocabulary, respelled) {
     return false
   }
 
-  not reads_as_offer(farm, name)
+  not reads_as_offer(vocabulary, name)
 }
 
-fn reads_as_offer(farm: Farm, name: Str) -> Bool {
-  head = farm.vocabulary.words_of(name).flat_map(word => plainly(farm, word))
-  has_figures = head.any(word => changes_figures(farm, word)) or has_unit_slash(head)
-  names_goods(farm, head) or has_figures or has_limit(head) or ends_with_remark(head)
+fn reads_as_offer(vocabulary: Vocabulary, name: Str) -> Bool {
+  head = vocabulary.words_of(name).flat_map(word => plainly(vocabulary, word))
+  has_figures = head.any(word => changes_figures(vocabulary, word)) or has_unit_slash(head)
+  names_goods(vocabulary, head) or has_figures or has_limit(head) or ends_with_remark(head)
 }
 
 // Spells out the likes of ㎏ and ％. It leaves the farm's own names, and signs such as ₨.
-fn plainly(farm: Farm, word: Text) -> List<Text> {
-  if farm.vocabulary.knows(word) or is_sign(word, :currency_symbol) { return [word] }
-  farm.vocabulary.words_of(unicode.nfkc(word))
+fn plainly(vocabulary: Vocabulary, word: Text) -> List<Text> {
+  if vocabulary.knows(word) or is_sign(word, :currency_symbol) { return [word] }
+  vocabulary.words_of(unicode.nfkc(word))
 }
 
 // Without a number after it, the word may be part of a name, as in Max Foods.
@@ -61,9 +87,9 @@ fn is_sign(word: Str, kind: unicode.Category) -> Bool {
 }
 
 // Among other words, a cut or a grade alone may be part of a name, as in PD Seafoods or 7-11 Foods.
-fn names_goods(farm: Farm, head: [Text]) -> Bool {
-  has_cut = head.any(word => farm.vocabulary.meaning(word) is some(:cut(_)))
-  is_all_known = head.all(word => farm.vocabulary.knows(word))
+fn names_goods(vocabulary: Vocabulary, head: [Text]) -> Bool {
+  has_cut = head.any(word => vocabulary.meaning(word) is some(:cut(_)))
+  is_all_known = head.all(word => vocabulary.knows(word))
   if is_all_known { has_cut or has_grade(head) } else { has_cut and has_grade(head) }
 }
 
@@ -72,7 +98,7 @@ fn has_grade(head: [Text]) -> Bool {
   if not head.any(word => is_number(word)) { return false }
   var line = Words(head)
   while not line.is_at_end() {
-    if not begins_grade(line) {
+    if not line.begins_grade() {
       line.skip()
     } else if line.peek(3) == line.peek(1) and is_number(line.peek(4)) {
       line.skip(5)
@@ -93,10 +119,10 @@ const spelled_out = Set.of(
 )
 
 // Without one of these words an offer could still be read, but with the wrong size or price.
-fn changes_figures(farm: Farm, word: Str) -> Bool {
+fn changes_figures(vocabulary: Vocabulary, word: Str) -> Bool {
   word is "%" | "glaze" | "glazed" | "net" | "weight" | "count" | "per"
     or weight_unit(word) is not none
-    or farm.vocabulary.meaning(word) is some(:currency(_))
+    or vocabulary.meaning(word) is some(:currency(_))
     or is_sign(word, :currency_symbol)
     or spelled_out.has(word)
 }

@@ -8,7 +8,6 @@
 // 5. Its price is too large to work out.
 // 6. It has a comma that could begin a number.
 // 7. It has no price, which `decode` doesn't mind.
-import ./buyer { unlisted_buyer, without_buyer }
 import ./farm { Farm }
 import ./measures { Money }
 import ./offer { Offer, Price }
@@ -46,12 +45,12 @@ fn read_entry(farm: Farm, line: Line) -> Entry {
 fn single_spaced(text: Str) -> Text { text.words().list().join(" ") }
 
 fn read_line(farm: Farm, text: Str) -> Offer {
-  unnamed = without_buyer(farm, text)
+  unnamed = farm.buyers.without_name(farm.vocabulary, text)
   offer = {
     refuse_invisibles(farm, unnamed)
     shorthand.read_offer(farm, unnamed)
   } catch e {
-    name = unlisted_buyer(farm, text) else fail e
+    name = farm.buyers.unlisted_name(farm.vocabulary, text) else fail e
     fail Unreadable { reason: "\"{single_spaced(name)}\" isn't a listed buyer" }
   }
 

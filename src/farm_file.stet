@@ -1,8 +1,9 @@
 // Reads the farm file. Most lines are `KIND NAME = VALUE`, but a buyer and the farm's own currency
 // have no value. examples/farm.txt shows each kind.
 import unicode
+import ./buyer { Buyers }
 import ./costs { Costs }
-import ./farm { Buyers, Farm }
+import ./farm { Farm }
 import ./ladder { Ladder }
 import ./measures { Cost, CountUnit, Factor, Money, Rate, Yield }
 import ./offer { Currency, Cut, Term }

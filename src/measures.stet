@@ -32,6 +32,14 @@ pub table WeightUnit | nanograms: Int {
   lb                 | 453_592_370_000
 }
 
+pub table weight_unit(word: Str) -> WeightUnit? {
+  "g"           => :g
+  "kg" or "kgs" => :kg
+  "oz"          => :oz
+  "lb" or "lbs" => :lb
+  else          => none
+}
+
 // The weight that a grade counts the pieces of.
 pub table CountUnit | weight: WeightUnit {
   lb                | :lb

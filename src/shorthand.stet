@@ -1,7 +1,7 @@
 // Reads an offer line, whose parts may come in any order. A word that isn't understood refuses the
 // whole line, since it might have changed the size or the price.
 import ./farm { Farm }
-import ./measures { Amount, Count, CountUnit, Glaze, Money, WeightUnit }
+import ./measures { Amount, Count, CountUnit, Glaze, Money, WeightUnit, weight_unit }
 import ./offer { Currency, Cut, Limit, Limits, Lot, Offer, Pack, Packing, Price }
 import ./sizing { Grade }
 import ./words {
@@ -191,7 +191,7 @@ fn Draft.read_part(edit self, farm: Farm, edit line: Words) -> Part {
       @packing.pack = read_pack(edit line)
       :pack
     }
-    _ if begins_grade(line) => {
+    _ if line.begins_grade() => {
       @grade = line.read_grade()
       @count_unit = read_count_unit(edit line)
       :grade
@@ -200,22 +200,9 @@ fn Draft.read_part(edit self, farm: Farm, edit line: Words) -> Part {
   }
 }
 
-pub fn begins_grade(line: Words) -> Bool {
-  line.peek() == "u"
-    or (is_number(line.peek()) and line.peek(1) is "/" | "-" and is_number(line.peek(2)))
-}
-
 fn begins_price(farm: Farm, line: Words) -> Bool {
   after_amount = if is_number(line.peek()) { 1 } else { 0 }
   line.peek() == "@" or farm.vocabulary.meaning(line.peek(after_amount)) is some(:currency(_))
-}
-
-pub table weight_unit(word: Str) -> WeightUnit? {
-  "g"           => :g
-  "kg" or "kgs" => :kg
-  "oz"          => :oz
-  "lb" or "lbs" => :lb
-  else          => none
 }
 
 // Reads what follows a grade: nothing, or the likes of `/kg`, `lb` and `pcs per lb`.

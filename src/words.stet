@@ -176,6 +176,10 @@ pub fn Words.read_percent(edit self) -> Percent {
   percent
 }
 
+pub fn Words.begins_grade(self) -> Bool {
+  @peek() == "u" or (is_number(@peek()) and @peek(1) is "/" | "-" and is_number(@peek(2)))
+}
+
 // Reads 21/25, 21-25, U/15, U-15 or U15.
 pub fn Words.read_grade(edit self) -> Grade {
   if @eat(["u"]) {
