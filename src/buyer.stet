@@ -1,9 +1,12 @@
 // Tells a buyer's name from the start of an offer. Unless the farm lists its buyers, this can't be
 // exact. In doubt the text is kept, since a flag gets noticed and a dropped unit doesn't.
 import unicode
+import ./invisible { has_invisible, without_invisibles }
 import ./measures { weight_unit }
+import ./splitting { is_number, split }
+import ./unreadable { Unreadable }
 import ./vocabulary { Vocabulary }
-import ./words { Unreadable, Words, has_invisible, is_number, split, without_invisibles }
+import ./words { Words }
 
 // The buyers that the farm lists. Their names aren't words of its vocabulary.
 pub type Buyers { keys: Set<Text> = Set() }

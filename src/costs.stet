@@ -1,7 +1,7 @@
 // What it costs the farm to process and ship each cut.
 import ./measures { Cost }
 import ./offer { Cut }
-import ./words { Unreadable }
+import ./unreadable { Unreadable }
 
 pub type Costs { by_code: Map<Text, Cost> }
 

@@ -9,11 +9,14 @@
 // 6. It has a comma that could begin a number.
 // 7. It has no price, which `decode` doesn't mind.
 import ./farm { Farm }
+import ./invisible { has_invisible }
+import ./lines { Line, content_lines }
 import ./measures { Money }
 import ./offer { Offer, Price }
+import ./punctuation { has_leading_comma }
 import ./shorthand
 import ./sizing { Sizing }
-import ./words { Line, Unreadable, content_lines, has_invisible, has_leading_comma, not_understood }
+import ./unreadable { Unreadable, not_understood }
 
 pub type Flag = unreadable(reason: Text) | unknown_count_unit | price_too_large | no_price
 

@@ -3,8 +3,8 @@ import ./buyer { Buyers }
 import ./costs { Costs }
 import ./ladder { Ladder }
 import ./offer { Currency }
+import ./unreadable { Unreadable }
 import ./vocabulary { Vocabulary }
-import ./words { Unreadable }
 
 pub data Farm {
   vocabulary: Vocabulary,

@@ -4,15 +4,18 @@ import unicode
 import ./buyer { Buyers }
 import ./costs { Costs }
 import ./farm { Farm }
+import ./invisible { trimmed }
 import ./ladder { Ladder }
+import ./lines { content_lines }
 import ./measures { Cost, CountUnit, Factor, Money, Rate, Yield }
 import ./offer { Currency, Cut, Term }
+import ./punctuation { has_leading_comma }
 import ./shorthand { built_in }
 import ./sizing { Grade }
+import ./splitting { split }
+import ./unreadable { BadLine, Unreadable, not_understood }
 import ./vocabulary { Vocabulary }
-import ./words {
-  BadLine, Unreadable, Words, content_lines, has_leading_comma, not_understood, split, trimmed,
-}
+import ./words { Words }
 
 fn read_alias(vocabulary: Vocabulary, value: Str) -> List<Text> {
   full = vocabulary.words_of(value)

@@ -12,7 +12,7 @@ import ./ranking
 import ./report
 import ./sample { read_sample }
 import ./shorthand { read_packing }
-import ./words { BadLine, Unreadable }
+import ./unreadable { BadLine, Unreadable }
 import ./writing { offer_line }
 
 // Decodes shrimp trade shorthand, and restates offers in terms of live animals.

@@ -4,12 +4,12 @@ import unicode { format_table }
 import ./crop { Fit }
 import ./entries { Bid, Entry, Flag, live_price_of, sizing_of }
 import ./farm { Farm }
+import ./invisible { is_invisible }
 import ./measures { Grams, short_text }
 import ./offer { Limit, Limits, Offer, Packing, Price }
 import ./plan { Plan }
 import ./ranking { LeftOut, Ranking }
 import ./sizing { Sizing }
-import ./words { is_invisible }
 
 fn paragraph(text: Str) -> Text { format_table([[text]], []) }
 

@@ -1,10 +1,11 @@
 // A pond sample, and how its animals are shared out among grades.
+import ./lines { content_lines }
 import ./measures { Grams, short_text }
+import ./punctuation { has_leading_comma, has_number_ending_in_point }
 import ./sizing { Sizing }
-import ./words {
-  BadLine, Unreadable, Words, content_lines, has_leading_comma, has_number_ending_in_point,
-  not_understood, split,
-}
+import ./splitting { split }
+import ./unreadable { BadLine, Unreadable, not_understood }
+import ./words { Words }
 
 pub spec fn dwarfs_most(weight: Grams, animals: [Grams]) -> Bool {
   2 * animals.count(animal => 5 * animal.units < weight.units) > animals.size

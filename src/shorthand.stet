@@ -3,10 +3,11 @@
 import ./farm { Farm }
 import ./measures { Amount, Count, CountUnit, Glaze, Money, WeightUnit, weight_unit }
 import ./offer { Currency, Cut, Limit, Limits, Lot, Offer, Pack, Packing, Price }
+import ./punctuation { after_minus_signs, has_leading_comma }
 import ./sizing { Grade }
-import ./words {
-  Unreadable, Words, after_minus_signs, has_leading_comma, is_number, not_understood, split,
-}
+import ./splitting { is_number, split }
+import ./unreadable { Unreadable, not_understood }
+import ./words { Words }
 
 // The words that an offer can use without the farm file, which therefore can't redefine them.
 pub const built_in = Set.of(

@@ -1,6 +1,8 @@
 // The words that a farm understands: the built-in ones, and the names that its file defines.
+import ./invisible { has_invisible, without_invisibles }
 import ./offer { Currency, Cut, Term }
-import ./words { Unreadable, has_invisible, is_number, split, without_invisibles }
+import ./splitting { is_number, split }
+import ./unreadable { Unreadable }
 
 pub type Meaning = cut(Cut) | term(Term) | currency(Currency) | alias(List<Text>)
 

@@ -4,7 +4,7 @@ import ./entries { read_entries }
 import ./farm { Farm }
 import ./measures { short_text }
 import ./offer { Offer }
-import ./words { Unreadable }
+import ./unreadable { Unreadable }
 
 // Fails if the line would read back as anything else, as it could if one of the farm's names
 // happened to span two of its parts.
