@@ -13,7 +13,7 @@ import ./invisible { has_invisible }
 import ./lines { Line, content_lines }
 import ./measures { Money }
 import ./offer { Offer, Price }
-import ./punctuation { has_leading_comma }
+import ./punctuation { refuse_leading_comma }
 import ./shorthand
 import ./sizing { Sizing }
 import ./unreadable { Unreadable, not_understood }
@@ -57,9 +57,12 @@ fn read_line(farm: Farm, text: Str) -> Offer {
     fail Unreadable { reason: "\"{single_spaced(name)}\" isn't a listed buyer" }
   }
 
-  // Only a listed name is trusted to have such a comma.
-  has_comma = has_leading_comma(if farm.buyers.is_empty() { text } else { unnamed })
-  if has_comma and has_figures(offer) { fail not_understood(",") }
+  // Only a listed name is trusted to have such a comma. An offer with no figures keeps its own
+  // flag.
+  refuse_leading_comma(if farm.buyers.is_empty() { text } else { unnamed }) catch e {
+    if has_figures(offer) { fail e }
+  }
+
   offer
 }
 

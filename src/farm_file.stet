@@ -9,11 +9,11 @@ import ./ladder { Ladder }
 import ./lines { content_lines }
 import ./measures { Cost, CountUnit, Factor, Money, Rate, Yield }
 import ./offer { Currency, Cut, Term }
-import ./punctuation { has_leading_comma }
+import ./punctuation { refuse_leading_comma }
 import ./shorthand { built_in }
 import ./sizing { Grade }
 import ./splitting { split }
-import ./unreadable { BadLine, Unreadable, not_understood }
+import ./unreadable { BadLine, Unreadable }
 import ./vocabulary { Vocabulary }
 import ./words { Words }
 
@@ -24,7 +24,7 @@ fn read_alias(vocabulary: Vocabulary, value: Str) -> List<Text> {
     fail Unreadable { reason: "\"{unknown}\" isn't defined above this line" }
   }
 
-  if has_leading_comma(value) { fail not_understood(",") }
+  refuse_leading_comma(value)
   full
 }
 

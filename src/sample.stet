@@ -1,10 +1,10 @@
 // A pond sample, and how its animals are shared out among grades.
 import ./lines { content_lines }
 import ./measures { Grams, short_text }
-import ./punctuation { has_leading_comma, has_number_ending_in_point }
+import ./punctuation { has_number_ending_in_point, refuse_leading_comma }
 import ./sizing { Sizing }
 import ./splitting { split }
-import ./unreadable { BadLine, Unreadable, not_understood }
+import ./unreadable { BadLine, Unreadable }
 import ./words { Words }
 
 pub spec fn dwarfs_most(weight: Grams, animals: [Grams]) -> Bool {
@@ -37,8 +37,8 @@ pub fn read_sample(text: Str) -> List<Grams> {
       _ = weights.eat([",", ";"])
     }
 
-    if has_leading_comma(line.text) {
-      fail BadLine { number: line.number, reason: not_understood(",").reason }
+    refuse_leading_comma(line.text) catch e {
+      fail BadLine { number: line.number, reason: e.reason }
     }
   }
 

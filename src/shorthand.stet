@@ -3,7 +3,7 @@
 import ./farm { Farm }
 import ./measures { Amount, Count, CountUnit, Glaze, Money, WeightUnit, weight_unit }
 import ./offer { Currency, Cut, Limit, Limits, Lot, Offer, Pack, Packing, Price }
-import ./punctuation { after_minus_signs, has_leading_comma }
+import ./punctuation { after_minus_signs, refuse_leading_comma }
 import ./sizing { Grade }
 import ./splitting { is_number, split }
 import ./unreadable { Unreadable, not_understood }
@@ -108,7 +108,7 @@ pub fn read_packing(farm: Farm, text: Str) -> Packing {
     fail Unreadable { reason: "{extra.title} isn't part of the packing" }
   }
 
-  if has_leading_comma(text) { fail not_understood(",") }
+  refuse_leading_comma(text)
   draft.packing
 }
 
