@@ -1,5 +1,5 @@
 // A pond sample, and how its animals are shared out among grades.
-import ./lines { content_lines }
+import ./lines { Line, content_lines }
 import ./measures { Grams, short_text }
 import ./punctuation { has_number_ending_in_point, refuse_leading_comma }
 import ./sizing { Sizing }
@@ -18,38 +18,42 @@ pub fn read_sample(text: Str) -> List<Grams> {
     every animal in result { not dwarfs_most(animal, result) }
   }
 
-  var animals = List<Grams>(), line_numbers = List<Int>()
+  var weighings = List<Weighing>()
   for line in content_lines(text) {
-    if has_number_ending_in_point(line.text) {
-      reason = "a number that ends with a point may be a row number"
-      fail BadLine { number: line.number, reason }
-    }
-
-    var weights = Words(split(line.text))
-    while not weights.is_at_end() {
-      animal = weights.read_quantity() catch e {
-        fail BadLine { number: line.number, reason: e.reason }
-      }
-
-      animals.push(animal)
-      line_numbers.push(line.number)
-      _ = weights.eat(["g"])
-      _ = weights.eat([",", ";"])
-    }
-
-    refuse_leading_comma(line.text) catch e {
+    add_weighings(edit weighings, line) catch e {
       fail BadLine { number: line.number, reason: e.reason }
     }
   }
 
-  if animals.is_empty() { fail Unreadable { reason: "the sample has no weights" } }
-  if find_too_heavy(animals) is some(index) {
-    (heavy, middle) = (short_text(animals[index]), short_text(median(animals)))
-    reason = "{heavy} g is more than five times the median, {middle} g"
-    fail BadLine { number: line_numbers[index], reason }
+  if weighings.is_empty() { fail Unreadable { reason: "the sample has no weights" } }
+  trusted_weights(weighings)
+}
+
+// A weight, and the number of the line that it's on.
+data Weighing { weight: Grams, line: Int }
+
+fn add_weighings(edit weighings: List<Weighing>, line: Line) {
+  if has_number_ending_in_point(line.text) {
+    fail Unreadable { reason: "a number that ends with a point may be a row number" }
   }
 
-  animals
+  var words = Words(split(line.text))
+  while not words.is_at_end() {
+    weighings.push(Weighing { weight: words.read_quantity(), line: line.number })
+    _ = words.eat(["g"])
+    _ = words.eat([",", ";"])
+  }
+
+  refuse_leading_comma(line.text)
+}
+
+// Fails at the first weight that's too heavy for the rest.
+fn trusted_weights(weighings: [Weighing]) -> List<Grams> {
+  animals = weighings.map(weighing => weighing.weight)
+  index = find_too_heavy(animals) else return animals
+  (heavy, middle) = (short_text(animals[index]), short_text(median(animals)))
+  reason = "{heavy} g is more than five times the median, {middle} g"
+  fail BadLine { number: weighings[index].line, reason }
 }
 
 // Of two middle weights, this is the heavier.
