@@ -18,17 +18,48 @@ pub spec fn Fit.reported(self, weight: Grams) -> Int {
   @shares.sum(share => how_many(share.animals, weight)) + how_many(@ungraded, weight)
 }
 
+// Gives each animal to the first outlet whose sizing it fits.
 fn share_out<T: Copy>(outlets: [T], sizings: [Sizing], animals: [Grams]) -> Fit<T> {
   proved require outlets.size == sizings.size
 
+  // No animal is counted twice, lost or made up.
   claim every weight: Grams { result.reported(weight) == how_many(animals, weight) }
+  claim every share in result.shares { not share.animals.is_empty() }
 
-  tally = sample.tally(sizings, animals)
+  // An animal's weight alone decides where it goes.
+  claim every share in result.shares {
+    every animal in share.animals {
+      sizings.find_where(sizing => sizing.fits(animal)) is some(first)
+        and identical(share.outlet, outlets[first])
+    }
+  }
+
+  claim every animal in result.ungraded {
+    every sizing in sizings { not sizing.fits(animal) }
+  }
+
+  var groups = List.filled(outlets.size, List<Grams>()), ungraded = List<Grams>()
+  for at, animal in animals {
+    invariant every weight: Grams {
+      groups.sum(group => how_many(group, weight)) + how_many(ungraded, weight)
+        == how_many(animals[..at], weight)
+    }
+
+    invariant every index in 0..groups.size {
+      every placed in groups[index] { sizings.find_where(sizing => sizing.fits(placed)) == index }
+    }
+
+    match sizings.find_where(sizing => sizing.fits(animal)) {
+      some(index) => groups[index].push(animal)
+      none => ungraded.push(animal)
+    }
+  }
+
   var shares = List<Share<T>>()
-  for index, group in tally.groups {
+  for index, group in groups {
     invariant every weight: Grams {
       shares.sum(share => how_many(share.animals, weight))
-        == tally.groups[..index].sum(done => how_many(done, weight))
+        == groups[..index].sum(done => how_many(done, weight))
     }
 
     if not group.is_empty() {
@@ -36,7 +67,7 @@ fn share_out<T: Copy>(outlets: [T], sizings: [Sizing], animals: [Grams]) -> Fit<
     }
   }
 
-  Fit { shares, ungraded: tally.ungraded }
+  Fit { shares, ungraded }
 }
 
 // Whether an animal makes a grade of the ladder's cut, when it's packed this way.

@@ -2,6 +2,8 @@ import random { Rng }
 import unicode
 import ./farm { Farm }
 import ./farm_file { parse_farm }
+import ./measures { Count }
+import ./sizing { Grade, Sizing }
 
 const farm_bytes: [u8] = embed "../examples/farm.txt"
 
@@ -32,4 +34,9 @@ pub fn random_indent(edit rng: Rng) -> Text {
   }
 
   indent
+}
+
+// A grade of whole shrimp, counted by the kilogram.
+pub fn head_on(fewest: Count?, most: Count) -> Sizing {
+  Sizing { grade: Grade { fewest, most }, unit: :kg, cut_yield: 100, ice: 0 }
 }

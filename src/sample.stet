@@ -1,8 +1,7 @@
-// A pond sample, and how its animals are shared out among grades.
+// Reads a pond sample, and refuses one that has a mistyped weight.
 import ./lines { Line, content_lines }
 import ./measures { Grams, short_text }
 import ./punctuation { has_number_ending_in_point, refuse_leading_comma }
-import ./sizing { Sizing }
 import ./splitting { split }
 import ./unreadable { BadLine, Unreadable }
 import ./words { Words }
@@ -96,41 +95,6 @@ fn find_too_heavy(animals: [Grams]) -> Int? {
   animals.find_where(animal => animal.units > limit)
 }
 
-// `groups` has the animals of each grade, in the order of the grades.
-pub data Tally { groups: List<List<Grams>>, ungraded: List<Grams> }
-
 pub spec fn how_many(animals: [Grams], weight: Grams) -> Int {
   animals.count(animal => animal == weight)
-}
-
-// Gives each animal to the first grade that it fits.
-pub fn tally(grades: [Sizing], animals: [Grams]) -> Tally {
-  claim result.groups.size == grades.size
-
-  // No animal is counted twice, lost or made up.
-  claim every weight: Grams {
-    result.groups.sum(group => how_many(group, weight)) + how_many(result.ungraded, weight)
-      == how_many(animals, weight)
-  }
-
-  // An animal's weight alone decides where it goes.
-  claim every i in 0..grades.size {
-    every animal in result.groups[i] {
-      grades[i].fits(animal) and every j in 0..i { not grades[j].fits(animal) }
-    }
-  }
-
-  claim every animal in result.ungraded {
-    every grade in grades { not grade.fits(animal) }
-  }
-
-  var groups = List.filled(grades.size, List<Grams>()), ungraded = List<Grams>()
-  for animal in animals {
-    match grades.find_where(grade => grade.fits(animal)) {
-      some(index) => groups[index].push(animal)
-      none => ungraded.push(animal)
-    }
-  }
-
-  Tally { groups, ungraded }
 }

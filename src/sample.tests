@@ -1,6 +1,3 @@
-import ./measures { Count }
-import ./sizing { Grade }
-
 test "weights may be in a row or a column" {
   expect read_sample("# pond 4\n28.5 30g, 31 g; 9\n12.125\n") == [28.5, 30, 31, 9, 12.125]
 }
@@ -62,14 +59,4 @@ test "the first weight that's too heavy is named, unless a line can't be read" {
   }
 
   expect read_sample(text + each("28,5", "30. 29")) fails BadLine { number: 5, .. }
-}
-
-fn head_on(fewest: Count, most: Count) -> Sizing {
-  Sizing { grade: Grade { fewest, most }, unit: :kg, cut_yield: 100, ice: 0 }
-}
-
-test "an animal that fits two grades goes only to the first" {
-  // 25 g is exactly 40 to the kilogram, and 20 g is exactly 50.
-  expect tally([head_on(30, 40), head_on(40, 50)], [25, 24.999, 20, 19.999, 25, 50])
-    == Tally { groups: [[25, 25], [24.999, 20]], ungraded: [19.999, 50] }
 }

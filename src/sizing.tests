@@ -1,9 +1,7 @@
+import ./helpers { head_on }
+
 fn headless(fewest: Count?, most: Count) -> Sizing {
   Sizing { grade: Grade { fewest, most }, unit: :lb, cut_yield: 65, ice: 0 }
-}
-
-fn head_on(fewest: Count?, most: Count) -> Sizing {
-  Sizing { grade: Grade { fewest, most }, unit: :kg, cut_yield: 100, ice: 0 }
 }
 
 test "a count becomes a live weight by the cut's yield" {
