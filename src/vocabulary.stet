@@ -48,7 +48,10 @@ pub fn Vocabulary.define(edit self, name: Str, take meaning: Meaning) {
     fail Unreadable { reason: "\"{name}\" is built in, and can't be redefined" }
   }
 
-  if @names.has(parts) { fail Unreadable { reason: "\"{name}\" is defined twice" } }
+  if @names.meanings.has(parts.join(" ")) {
+    fail Unreadable { reason: "\"{name}\" is defined twice" }
+  }
+
   @names.put(parts, meaning)
   if has_invisible(name) {
     @names_by_look.put(split(without_invisibles(name)), :alias(parts))
@@ -57,8 +60,6 @@ pub fn Vocabulary.define(edit self, name: Str, take meaning: Meaning) {
 
 // A name may be several words, such as P&D. Its key is those words, joined by spaces.
 type NameTable { meanings: Map<Text, Meaning> = Map(), longest_name: Size = 1 }
-
-fn NameTable.has(self, parts: [Text]) -> Bool { @meanings.has(parts.join(" ")) }
 
 fn NameTable.put(edit self, parts: [Text], take meaning: Meaning) {
   @meanings[parts.join(" ")] = meaning
@@ -86,6 +87,6 @@ fn NameTable.words_of(self, text: Str) -> List<Text> {
 // How many words make up the longest name that `raw` begins with, or else 1.
 fn NameTable.name_size(self, raw: [Text]) -> Int {
   var size = min(@longest_name, raw.size)
-  while size > 1 and not @has(raw[..size]) { size -= 1 }
+  while size > 1 and not @meanings.has(raw[..size].join(" ")) { size -= 1 }
   size
 }
