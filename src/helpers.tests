@@ -13,6 +13,8 @@ pub fn example_farm() -> Farm {
   parse_farm(farm_text()) catch _ { panic("the example is valid") }
 }
 
+pub fn buyer_lines(names: [Text]) -> Text { names.map(name => "buyer {name}\n").join("") }
+
 // Any character of Unicode's class Cf.
 pub fn random_invisible(edit rng: Rng) -> Char {
   ranges = unicode.category_ranges("Cf") else panic("Cf is a class")

@@ -1,26 +1,36 @@
 // These tests run the real main on a simulated machine.
 import random
 import server/scenarios { CommandResult, run_command, start_command, write_file }
-import ./helpers { farm_text }
+import ./helpers { buyer_lines, farm_text }
 import ./market { Printed, random_farm_file, random_harvest, random_market }
 
-fn with_tool(scene: fn()) {
-  scenarios.run(main, autostart: false, files: [("farm.txt", farm_text())], scene)
-}
-
-fn with_small_farm(buyer_names: [Str], scene: fn()) {
-  var file = """
-    currency USD
-    currency VND = 0.00004
-    cut HOSO = 100% per kg: head on, shell on
-    cut HLSO = 65% per lb: headless, shell on
-    grades HLSO = 16/20 21/25 26/30
-    alias $ = USD
-
-    """
-  for name in buyer_names { file += "buyer {name}\n" }
+// Runs `scene` on a machine that has the tool, and this text in farm.txt.
+fn with_farm(file: Str, scene: fn()) {
   scenarios.run(main, autostart: false, files: [("farm.txt", file)], scene)
 }
+
+const two_cut_farm = """
+  currency USD
+  currency VND = 0.00004
+  cut HOSO = 100% per kg: head on, shell on
+  cut HLSO = 65% per lb: headless, shell on
+  grades HLSO = 16/20 21/25 26/30
+  alias $ = USD
+
+  """
+
+const three_cut_farm = """
+  currency USD
+  cut HOSO = 100% per kg: head on, shell on
+  cut HLSO = 65% per lb: headless, shell on
+  cut PUD = 54%: peeled
+  grades HLSO = U/15 21/25 26/30
+  grades HOSO = 40/50 30/40
+  alias $ = USD
+  alias head on = HOSO
+  cost HOSO = 0.30
+
+  """
 
 fn refused(message: Str) -> CommandResult {
   CommandResult { exit_code: 2, stderr: "shrimp: {message}\n" }
@@ -38,7 +48,7 @@ test "decode spells out the spec's example" with scenarios {
       live weight  27.914 to 33.231 g per animal
 
     """
-  with_tool(() => {
+  with_farm(farm_text(), () => {
     expect run_command("decode", input: "HLSO 21/25 6x1.8kg 10% glaze $9/kg")
       == CommandResult { stdout }
   })
@@ -48,7 +58,7 @@ test "decode says where the ice is by the weight's basis, and how it's counted b
     with scenarios {
   (weight, shrimp, place) = each(("gross weight", "8", "included in"), ("NW", "10", "on top of"))
   (count, counted) = each(("RC", "without"), ("FC", "with"))
-  with_tool(() => {
+  with_farm(farm_text(), () => {
     stdout = run_command("decode", input: "HLSO 21/25 5x2kg 20% glaze {weight} {count}").stdout
     expect stdout.contains("5 blocks of 2 kg, with {shrimp} kg of shrimp in all\n")
     expect stdout.contains("20% ice, {place} the stated weight; pieces are counted {counted} it\n")
@@ -57,7 +67,7 @@ test "decode says where the ice is by the weight's basis, and how it's counted b
 
 test "a price that's too large is said to be, and isn't ranked" with scenarios {
   input = "HLSO 21/25 1x0.001g 99% glaze $999999999/block"
-  with_tool(() => {
+  with_farm(farm_text(), () => {
     expect run_command("decode", input: input).stdout
       .contains("per block\n  FLAGGED      the price is too large to work out\n")
     ranked = run_command("rank", input: input)
@@ -78,7 +88,7 @@ test "decode flags a price that's too large, but not a missing one" with scenari
       live weight  25.000 to 33.334 g per animal
 
     """
-  with_small_farm([], () => {
+  with_farm(two_cut_farm, () => {
     expect run_command("decode", input: "HOSO 30/40 1x0.001g $999999999/block")
       == CommandResult { exit_code: 1, stdout }
     unpriced = run_command("decode", input: "HOSO 30/40 1x0.001g")
@@ -99,7 +109,7 @@ test "decode flags what it can't read, and goes on" with scenarios {
       FLAGGED  the count unit is unknown: ask whether it's per lb or per kg
 
     """
-  with_tool(() => {
+  with_farm(farm_text(), () => {
     expect run_command("decode -", input: "hello\u{1b}\nPUD\tU15 IQF")
       == CommandResult { exit_code: 1, stdout }
   })
@@ -117,7 +127,7 @@ test "rank leaves out an offer whose count unit is unknown, however well it pays
         the count unit is unknown: ask whether it's per lb or per kg
 
     """
-  with_tool(() => {
+  with_farm(farm_text(), () => {
     expect run_command("rank", input: input) == CommandResult { exit_code: 1, stdout }
     expect run_command("rank") == CommandResult { stdout: "There are no offers to rank.\n" }
   })
@@ -136,7 +146,7 @@ test "fit shows the grades that a sample makes" with scenarios {
     HOSO 40/50 per kg
 
     """
-  with_tool(() => {
+  with_farm(farm_text(), () => {
     expect run_command("fit --cut 'head on'", input: "20 25 5 30 20") == CommandResult { stdout }
     expect run_command("fit --cut PUD", input: "20")
       == refused("the farm file lists no grades for PUD")
@@ -146,7 +156,7 @@ test "fit shows the grades that a sample makes" with scenarios {
 
 test "fit writes the packing, and glaze lifts a grade only in a stated frozen count"
     with scenarios {
-  with_tool(() => {
+  with_farm(farm_text(), () => {
     expect run_command("fit --packing '6x1.8kg 10% GLZ'", input: "27").stdout
       .ends_with(":\nHLSO 26/30 per lb 6x1.8kg 10% glaze\n")
     expect run_command("fit --packing '10% glaze FC'", input: "27").stdout
@@ -163,14 +173,14 @@ test "fit offers nothing if no animal makes a grade" with scenarios {
           1     100.0%  2.000 to 2.000 g  (whole sample)
 
     """
-  with_tool(() => {
+  with_farm(farm_text(), () => {
     expect run_command("fit", input: "2") == CommandResult { stdout }
   })
 }
 
 test "an offer line is printed just as it was checked, whatever is in the farm's names"
     with scenarios {
-  with_tool(() => {
+  with_farm(farm_text(), () => {
     write_file("tab", "currency USD\ncut head\ton = 100% per kg: whole\ngrades head on = 30/40")
     expect run_command("fit --farm tab", input: "30").stdout.ends_with(":\nhead on 30/40 per kg\n")
     expect run_command("decode --farm tab", input: "head on 30/40 per kg").exit_code == 0
@@ -195,18 +205,15 @@ test "buyers gives an animal only to the best offer that it fits" with scenarios
         the count unit is unknown: ask whether it's per lb or per kg
 
     """
-  with_tool(() => {
+  with_farm(farm_text(), () => {
     write_file("offers", "A: HOSO 30/40 $6/kg\nB: HLSO 21/25 $10/kg\nC: PUD U/90 $99/kg")
     expect run_command("buyers offers", input: "25 30 45") == CommandResult { exit_code: 1, stdout }
   })
 }
 
 test "prices are in the farm's own currency, whichever that is" with scenarios {
-  with_tool(() => {
-    write_file(
-      "farm.txt",
-      "currency USD = 35\ncurrency THB\ncurrency PAR = 1\ncut A = 100% per kg: a",
-    )
+  file = "currency USD = 35\ncurrency THB\ncurrency PAR = 1\ncut A = 100% per kg: a"
+  with_farm(file, () => {
     write_file("offers", "A 30/40 @170/kg\nA 30/40 USD 5/kg")
     expect run_command("decode offers").stdout
       .contains("THB 170 per kg\n  live price   THB 170.0000")
@@ -217,7 +224,7 @@ test "prices are in the farm's own currency, whichever that is" with scenarios {
 }
 
 test "a file that's missing or wrong ends the run with 2" with scenarios {
-  with_tool(() => {
+  with_farm(farm_text(), () => {
     expect run_command("decode x") == refused("x: no such file or folder")
     expect run_command("decode", input: [0xff]) == refused("standard input: it isn't UTF-8 text")
     write_file("bad", "currency USD\nterm IQF")
@@ -227,7 +234,7 @@ test "a file that's missing or wrong ends the run with 2" with scenarios {
 }
 
 test "a comment in a file with CR line ends doesn't hide the lines after it" with scenarios {
-  with_tool(() => {
+  with_farm(farm_text(), () => {
     expect run_command("rank", input: "# Monday\rHLSO 21/25 $9/kg\r").stdout
       .ends_with(" 2  HLSO 21/25 $9/kg\n")
     expect run_command("fit", input: "20 21\r\n# second cast\r22 23\r").stdout
@@ -260,7 +267,7 @@ test "once buyers are listed, a unit or a currency isn't lost as part of a name"
         the grade is given twice
 
     """
-  with_small_farm(["Acme"], () => {
+  with_farm(two_cut_farm + buyer_lines(["Acme"]), () => {
     expect run_command("rank", input: input) == CommandResult { exit_code: 1, stdout }
   })
 }
@@ -280,13 +287,13 @@ test "a listed name is passed over, whatever its words, case and spacing" with s
        4       5.2000  23.262 to 26.840 g     1  FISH net ltd : HLSO 26/30 $8/kg
 
     """
-  with_small_farm(["Fish Net Ltd", "Acme (UK)", "Per Hansen", "HOSO"], () => {
+  with_farm(two_cut_farm + buyer_lines(["Fish Net Ltd", "Acme (UK)", "Per Hansen", "HOSO"]), () => {
     expect run_command("rank", input: input) == CommandResult { stdout }
   })
 }
 
 test "a buyer whose offers would be comments can't be listed" with scenarios {
-  with_small_farm(["#1 Seafoods"], () => {
+  with_farm(two_cut_farm + buyer_lines(["#1 Seafoods"]), () => {
     expect run_command("rank", input: "HLSO 21/25 $9/kg")
       == refused("farm.txt, line 7: a buyer's name can't begin with #")
   })
@@ -315,7 +322,7 @@ test "a thousands point isn't read as a decimal point" with scenarios {
         the point in "1.800" may mark thousands
 
     """
-  with_small_farm([], () => {
+  with_farm(two_cut_farm, () => {
     expect run_command("rank", input: input) == CommandResult { exit_code: 1, stdout }
     expect run_command("fit --packing 6x1.800g", input: "28.5")
       == refused("--packing: the point in \"1.800\" may mark thousands")
@@ -323,7 +330,7 @@ test "a thousands point isn't read as a decimal point" with scenarios {
 }
 
 test "a row number in a sample isn't taken for an animal" with scenarios {
-  with_small_farm([], () => {
+  with_farm(two_cut_farm, () => {
     write_file("offers", "HLSO 21/25 $9/kg")
     expect run_command(each("fit", "buyers offers"), input: "24.6 28 g.\n30. 29\n")
       == refused("standard input, line 2: a number that ends with a point may be a row number")
@@ -339,7 +346,7 @@ test "a flag shows a left-to-right mark by its code" with scenarios {
         can't tell what "<U+200E>" means here
 
     """
-  with_small_farm([], () => {
+  with_farm(two_cut_farm, () => {
     expect run_command("rank", input: "HLSO 21/25 \u{200e}$9/kg\n")
       == CommandResult { exit_code: 1, stdout }
   })
@@ -370,7 +377,7 @@ test "decode shows an offer's limits" with scenarios {
       live weight  25.000 to 33.334 g per animal
 
     """
-  with_tool(() => {
+  with_farm(farm_text(), () => {
     expect run_command("decode", input: input) == CommandResult { stdout }
   })
 }
@@ -395,13 +402,13 @@ test "limits that can't be used flag their offer" with scenarios {
         can't tell what "acme" means here
 
     """
-  with_tool(() => {
+  with_farm(farm_text(), () => {
     expect run_command("rank", input: input) == CommandResult { exit_code: 1, stdout }
   })
 }
 
 test "--packing refuses limits" with scenarios {
-  with_tool(() => {
+  with_farm(farm_text(), () => {
     expect run_command("fit --packing '6x2kg min 5 kg'", input: "27")
       == refused("--packing: the minimum isn't part of the packing")
     expect run_command("fit --packing 'max 5 cartons'", input: "27")
@@ -436,7 +443,7 @@ test "decode ends the amount with the pallet" with scenarios {
       live weight  25.000 to 33.334 g per animal
 
     """
-  with_tool(() => {
+  with_farm(farm_text(), () => {
     expect run_command("decode", input: input) == CommandResult { stdout }
   })
 }
@@ -463,17 +470,19 @@ test "a pallet that can't be used flags its offer" with scenarios {
         can't tell what "acme" means here
 
     """
-  with_tool(() => {
+  with_farm(farm_text(), () => {
     expect run_command("rank", input: input) == CommandResult { exit_code: 1, stdout }
   })
 }
 
 test "--packing refuses a pallet" with scenarios {
-  with_tool(() => {
+  with_farm(farm_text(), () => {
     expect run_command("fit --packing '6x1.8kg pallet 40 cartons'", input: "30 31")
       == refused("--packing: the pallet isn't part of the packing")
   })
 }
+
+const example_pond: [u8] = embed "../examples/pond.txt"
 
 const costless_farm = """
   currency USD
@@ -488,14 +497,6 @@ const costless_farm = """
   """
 
 const costed_farm = costless_farm + "cost HOSO = 0.30\ncost HLSO = 0.80\ncost PDTO = 2\n"
-
-fn with_market(farm_file: Str, offers: Str, scene: fn()) {
-  with_tool(() => {
-    write_file("farm.txt", farm_file)
-    write_file("offers.txt", offers)
-    scene()
-  })
-}
 
 test "harvest plans a sale, and lists the flagged offers" with scenarios {
   offers = """
@@ -518,10 +519,9 @@ test "harvest plans a sale, and lists the flagged offers" with scenarios {
         the count unit is unknown: ask whether it's per lb or per kg
 
     """
-  with_market(costed_farm, offers, () => {
-    weights = "24.6 27.1 28.3 29.0 25.8 31.2 26.4 30.1 22.9 28.8"
-      + " 27.9 33.5 29.7 25.0 26.9 35.4 28.1 23.7 30.6 7.2"
-    write_file("pond.txt", weights)
+  with_farm(costed_farm, () => {
+    write_file("offers.txt", offers)
+    write_file("pond.txt", example_pond)
     expect run_command("harvest offers.txt pond.txt --kg 5000")
       == CommandResult { exit_code: 1, stdout }
   })
@@ -543,7 +543,8 @@ test "harvest serves the highest margin first, and skips a margin of 0" with sce
              1000.000   3460.00    370.00  3090.00  (whole harvest)
 
     """
-  with_market(costed_farm, offers, () => {
+  with_farm(costed_farm, () => {
+    write_file("offers.txt", offers)
     expect run_command("harvest offers.txt --kg 1000", input: "30 10\n") == CommandResult { stdout }
   })
 }
@@ -563,7 +564,8 @@ test "harvest never counts glaze as shrimp, in a limit or in a cost" with scenar
              4000.000  20996.08   1766.16  19229.92  (whole harvest)
 
     """
-  with_market(costed_farm, offers, () => {
+  with_farm(costed_farm, () => {
+    write_file("offers.txt", offers)
     write_file("pond.txt", "30 31 32\n")
     expect run_command("harvest offers.txt pond.txt --kg 4000") == CommandResult { stdout }
   })
@@ -585,7 +587,8 @@ test "harvest gives nothing short of a minimum, and sells the lightest animals f
              1000.000   6500.00      0.00  6500.00  (whole harvest)
 
     """
-  with_market(costless_farm, offers, () => {
+  with_farm(costless_farm, () => {
+    write_file("offers.txt", offers)
     write_file("pond.txt", "30 20\n")
     expect run_command("harvest offers.txt pond.txt --kg 1000") == CommandResult { stdout }
   })
@@ -607,10 +610,9 @@ test "harvest rounds down to full pallets, and pays and costs just those" with s
              5000.000  26834.40   1715.32  25119.08  (whole harvest)
 
     """
-  with_market(costed_farm, offers, () => {
-    weights = "24.6 27.1 28.3 29.0 25.8 31.2 26.4 30.1 22.9 28.8"
-      + " 27.9 33.5 29.7 25.0 26.9 35.4 28.1 23.7 30.6 7.2"
-    write_file("pond.txt", weights)
+  with_farm(costed_farm, () => {
+    write_file("offers.txt", offers)
+    write_file("pond.txt", example_pond)
     expect run_command("harvest offers.txt pond.txt --kg 5000") == CommandResult { stdout }
   })
 }
@@ -629,7 +631,8 @@ test "an offer that doesn't reach a pallet has no row, and later offers get what
              1000.000   5960.00    300.00  5660.00  (whole harvest)
 
     """
-  with_market(costed_farm, offers, () => {
+  with_farm(costed_farm, () => {
+    write_file("offers.txt", offers)
     write_file("pond.txt", "30 31\n")
     expect run_command("harvest offers.txt pond.txt --kg 1000") == CommandResult { stdout }
   })
@@ -650,7 +653,8 @@ test "harvest rounds down to pallets after it applies the maximum" with scenario
              3000.000  18490.00   1157.40  17332.60  (whole harvest)
 
     """
-  with_market(costed_farm + "alias MC = carton", offers, () => {
+  with_farm(costed_farm + "alias MC = carton", () => {
+    write_file("offers.txt", offers)
     write_file("pond.txt", "30 31 32\n")
     expect run_command("harvest offers.txt pond.txt --kg 3000") == CommandResult { stdout }
   })
@@ -659,14 +663,16 @@ test "harvest rounds down to pallets after it applies the maximum" with scenario
 test "harvest needs its kilograms, as a whole number" with scenarios {
   option =
     each("", "--kg", "--kg 5.000", "--kg 5,000", "--kg 5e3", "--kg 0", "--kg -5", "--kg 1000000000")
-  with_market(costed_farm, "HOSO 30/40 $6/kg", () => {
+  with_farm(costed_farm, () => {
+    write_file("offers.txt", "HOSO 30/40 $6/kg")
     result = run_command("harvest offers.txt {option}", input: "30")
     expect result.exit_code == 2 and result.stdout == "" and result.stderr.contains("--kg")
   })
 }
 
 test "a cut's second cost stops the command" with scenarios {
-  with_market(costed_farm + "cost hlso = 0.90", "HOSO 30/40 $6/kg", () => {
+  with_farm(costed_farm + "cost hlso = 0.90", () => {
+    write_file("offers.txt", "HOSO 30/40 $6/kg")
     expect run_command("harvest offers.txt --kg 5000", input: "30")
       == refused("farm.txt, line 12: HLSO already has a cost")
   })
@@ -674,7 +680,7 @@ test "a cut's second cost stops the command" with scenarios {
 
 test "a mistyped weight stops each command that reads a sample" with scenarios {
   command = each("fit", "buyers offers", "harvest offers --kg 2450")
-  with_tool(() => {
+  with_farm(farm_text(), () => {
     write_file("offers", "HLSO U/15 10x2kg $15/kg")
     expect run_command(command, input: "24.6 27.1\n283 29.0 25.8\n")
       == refused("standard input, line 2: 283 g is more than five times the median, 27.1 g")
@@ -696,7 +702,7 @@ test "a light animal isn't doubted, and nor is one of just five times the median
     HLSO 21/25 per lb
 
     """
-  with_tool(() => {
+  with_farm(farm_text(), () => {
     expect run_command("fit", input: "2 29\n30 150\n") == CommandResult { stdout }
   })
 }
@@ -714,7 +720,8 @@ test "an offer that's commented out isn't sold, after files with byte order mark
              2450.000  14200.00    732.00  13468.00  (whole harvest)
 
     """
-  with_market(farm_text(), offers, () => {
+  with_farm(farm_text(), () => {
+    write_file("offers.txt", offers)
     expect run_command("harvest offers.txt --kg 2450", input: "\u{feff}30\n\u{feff}31\n")
       == CommandResult { stdout }
   })
@@ -741,7 +748,7 @@ test "an invisible character doesn't lose a pallet or a limit, and is named in t
         can't tell what "<U+200E>" means here
 
     """
-  with_tool(() => {
+  with_farm(farm_text(), () => {
     expect run_command("rank", input: input) == CommandResult { exit_code: 1, stdout }
   })
 }
@@ -765,7 +772,7 @@ test "a price that begins with a comma isn't read as a whole number" with scenar
         can't tell what "," means here
 
     """
-  with_tool(() => {
+  with_farm(farm_text(), () => {
     expect run_command("rank", input: input) == CommandResult { exit_code: 1, stdout }
     expect run_command("fit --packing ',5% glaze'", input: "30")
       == refused("--packing: can't tell what \",\" means here")
@@ -787,24 +794,12 @@ test "a farm's word is found when its accent is typed separately, and is printed
              2450.000  13200.00    732.00  12468.00  (whole harvest)
 
     """
-  with_market(file, offers, () => {
+  with_farm(file, () => {
+    write_file("offers.txt", offers)
     expect run_command("harvest offers.txt --kg 2450", input: "30 31\n") == CommandResult { stdout }
     expect run_command("fit --cut '{whole}'", input: "30").stdout.ends_with("\nHOSO 30/40 per kg\n")
   })
 }
-
-const three_cut_farm = """
-  currency USD
-  cut HOSO = 100% per kg: head on, shell on
-  cut HLSO = 65% per lb: headless, shell on
-  cut PUD = 54%: peeled
-  grades HLSO = U/15 21/25 26/30
-  grades HOSO = 40/50 30/40
-  alias $ = USD
-  alias head on = HOSO
-  cost HOSO = 0.30
-
-  """
 
 test "rank gives the first reason that applies to an offer" with scenarios {
   input = """
@@ -839,8 +834,7 @@ test "rank gives the first reason that applies to an offer" with scenarios {
         the count unit is unknown: ask whether it's per lb or per kg
 
     """
-  with_tool(() => {
-    write_file("farm.txt", three_cut_farm)
+  with_farm(three_cut_farm, () => {
     expect run_command("rank", input: input) == CommandResult { exit_code: 1, stdout }
   })
 }
@@ -867,8 +861,7 @@ test "decode shows both a price that's too large and an unknown count unit" with
       live weight  25.000 to 33.334 g per animal
 
     """
-  with_tool(() => {
-    write_file("farm.txt", three_cut_farm)
+  with_farm(three_cut_farm, () => {
     expect run_command("decode", input: input) == CommandResult { exit_code: 1, stdout }
   })
 }
@@ -899,8 +892,7 @@ test "after a semicolon, a dash is a minus sign but a comma only separates" with
         can't tell what "," means here
 
     """
-  with_tool(() => {
-    write_file("farm.txt", three_cut_farm)
+  with_farm(three_cut_farm, () => {
     expect run_command("rank", input: input) == CommandResult { exit_code: 1, stdout }
   })
 }
@@ -922,8 +914,7 @@ test "a listed name may have a comma, and an unlisted one is the first reason" w
         "Nord" isn't a listed buyer
 
     """
-  with_tool(() => {
-    write_file("farm.txt", three_cut_farm + "buyer Acme ,5 Ltd")
+  with_farm(three_cut_farm + "buyer Acme ,5 Ltd", () => {
     expect run_command("rank", input: input) == CommandResult { exit_code: 1, stdout }
   })
 }
@@ -948,8 +939,7 @@ test "harvest keeps a limit whose word has an invisible character, or flags the 
         can't tell what "upto" means here
 
     """
-  with_tool(() => {
-    write_file("farm.txt", three_cut_farm + "alias up\u{200c}to = max")
+  with_farm(three_cut_farm + "alias up\u{200c}to = max", () => {
     write_file("offers.txt", offers)
     expect run_command("harvest offers.txt --kg 2450", input: "30 31\n")
       == CommandResult { exit_code: 1, stdout }
@@ -969,8 +959,7 @@ test "fit grades a frozen count with its ice, to the milligram" with scenarios {
     HOSO 40/50 per kg 10x1kg 20% glaze frozen count
 
     """
-  with_tool(() => {
-    write_file("farm.txt", three_cut_farm)
+  with_farm(three_cut_farm, () => {
     expect run_command(
       "fit --cut 'head on' --packing 'frozen count 20% glaze 10x1kg'",
       input: "20 19.999 16 15.999 27.586 27.587\n",
@@ -997,8 +986,7 @@ test "buyers goes by a grade's exact edges, whatever the offer's limits" with sc
         the count unit is unknown: ask whether it's per lb or per kg
 
     """
-  with_tool(() => {
-    write_file("farm.txt", three_cut_farm)
+  with_farm(three_cut_farm, () => {
     write_file("offers.txt", offers)
     expect run_command("buyers offers.txt", input: "25 27.913 27.914 34.891 34.892\n")
       == CommandResult { exit_code: 1, stdout }
@@ -1007,15 +995,14 @@ test "buyers goes by a grade's exact edges, whatever the offer's limits" with sc
 
 test "a sample's unreadable word is named before its comma or a heavy weight" with scenarios {
   wanted = "a weight such as 1.8, above 0 and below a billion, with at most 3 decimals"
-  with_tool(() => {
-    write_file("farm.txt", three_cut_farm)
+  with_farm(three_cut_farm, () => {
     expect run_command("fit", input: "30 900 31\n28 ,5 oz\n")
       == refused("standard input, line 2: expected {wanted}, but found \"oz\"")
   })
 }
 
 test "a reader that goes away ends the tool with 141" with scenarios {
-  with_tool(() => {
+  with_farm(farm_text(), () => {
     write_file("offers", "HLSO 21/25")
     process = start_command("decode offers")
     process.close_output()
@@ -1042,7 +1029,7 @@ fn planned(offers: Str, weights: Str, kilograms: Int) -> List<Text> {
 }
 
 test "a plan may sell nothing, and leaves out a row that comes to 0" with scenarios {
-  with_tool(() => {
+  with_farm(farm_text(), () => {
     total = "1.000 0.00 0.00 0.00 (whole harvest)"
     expect planned("", "30", 1) == ["1.000 (fit none)", total]
     expect planned("HOSO 30/40 $0.29/kg", "30 0.001", 1) == ["1.000 (left over)", total]
@@ -1052,7 +1039,7 @@ test "a plan may sell nothing, and leaves out a row that comes to 0" with scenar
 test "an offer whose full pallets fall short of its minimum leaves its shrimp to the next"
     with scenarios {
   offers = "HOSO 30/40 10x2kg $7/kg min 121 cartons pallet 40 cartons\nHOSO 30/40 10x2kg $6/kg"
-  with_tool(() => {
+  with_farm(farm_text(), () => {
     expect planned(offers, "30", 2440) == [
       "122 2440.000 14640.00 732.00 13908.00 HOSO 30/40 10x2kg $6/kg",
       "2440.000 14640.00 732.00 13908.00 (whole harvest)",
@@ -1063,15 +1050,13 @@ test "an offer whose full pallets fall short of its minimum leaves its shrimp to
 test "equal margins keep the ranking's order, and a margin isn't rounded" with scenarios {
   offers = "HOSO 30/40 $6.28/kg\nHLSO 21/25 $10/kg"
   (cost, first) = each(("0.80", "HLSO"), ("0.8001", "HOSO"))
-  with_tool(() => {
-    write_file("farm.txt", costless_farm + "cost HOSO = 0.30\ncost HLSO = {cost}")
+  with_farm(costless_farm + "cost HOSO = 0.30\ncost HLSO = {cost}", () => {
     expect planned(offers, "30", 100)[0].contains(first)
   })
 }
 
 test "a live price that was rounded up may clear less than nothing" with scenarios {
-  with_tool(() => {
-    write_file("farm.txt", costless_farm + "cost HLSO = 0.0003")
+  with_farm(costless_farm + "cost HLSO = 0.0003", () => {
     expect planned("HLSO 21/25 $0.0002/kg 20% glaze", "30", 1000)[0]
       .starts_with("- 999.385 0.16 0.19 -0.03 ")
   })
@@ -1081,8 +1066,7 @@ test "the largest harvest can be planned with the largest and smallest numbers" 
   file = "currency USD\ncurrency BIG = 999999999.99999999\ncut A = 100% per kg: a\n"
     + "cut B = 0.01% per kg: b\ncost A = {each("0", "999999999.9999")}"
   pack = each("1x0.001g", "1x999999999kg", "9999x999999999kg", "999999999x999999999.999kg")
-  with_tool(() => {
-    write_file("farm.txt", file)
+  with_farm(file, () => {
     for goods in ["A no glaze", "A 99.99% glaze", "B no glaze", "B 99.99% glaze max 999999999 kg"] {
       for price in ["@0.0001/block", "@999999999.9999/g", "BIG 999999999.9999/carton"] {
         write_file("offers", "{goods} U/999999999 {pack} {price}")
@@ -1094,7 +1078,7 @@ test "the largest harvest can be planned with the largest and smallest numbers" 
 }
 
 test "there may be more cartons than fit in 64 bits" with scenarios {
-  with_tool(() => {
+  with_farm(farm_text(), () => {
     expect planned("HOSO 30/40 1x0.001g 99.99% glaze $1/carton", "30", 999_999_999)[0]
       .starts_with("9999999990000000000 999999999.000 9999999990000000000.00 299999999.70 ")
     palleted = "HOSO 30/40 1x0.001g 99.99% glaze $1/carton pallet 999999998 cartons"
@@ -1105,8 +1089,7 @@ test "there may be more cartons than fit in 64 bits" with scenarios {
 test "decode and rank print what a plain model does" (seed: u64) with scenarios {
   var rng = random.new(seed)
   offers = random_market(edit rng)
-  with_tool(() => {
-    write_file("farm.txt", random_farm_file(edit rng))
+  with_farm(random_farm_file(edit rng), () => {
     expect printed("decode", offers.offers_file) == offers.decode()
     expect printed("rank", offers.offers_file) == offers.rank()
   })
@@ -1116,8 +1099,7 @@ test "buyers prints what a plain model does" (seed: u64) with scenarios {
   var rng = random.new(seed)
   offers = random_market(edit rng)
   trial = offers.buyers(edit rng)
-  with_tool(() => {
-    write_file("farm.txt", random_farm_file(edit rng))
+  with_farm(random_farm_file(edit rng), () => {
     write_file("offers", offers.offers_file)
     expect printed("buyers offers", trial.sample) == trial.printed
   })
@@ -1129,8 +1111,7 @@ test "harvest prints what a plain model does" (seed: u64) with scenarios {
   largest = rng.choice([3, 300, 30_000, 999_999_999]) else never
   kilograms = rng.between(1, largest)
   trial = offers.harvest(edit rng, kilograms)
-  with_tool(() => {
-    write_file("farm.txt", random_farm_file(edit rng))
+  with_farm(random_farm_file(edit rng), () => {
     write_file("offers", offers.offers_file)
     expect printed("harvest offers --kg {kilograms}", trial.sample) == trial.printed
   })
@@ -1140,8 +1121,7 @@ test "fit prints what a plain model does" (seed: u64) with scenarios {
   var rng = random.new(seed)
   harvest = random_harvest(edit rng)
   trial = harvest.fit(edit rng)
-  with_tool(() => {
-    write_file("farm.txt", harvest.farm_file)
+  with_farm(harvest.farm_file, () => {
     expect printed("fit {harvest.options}", trial.sample) == trial.printed
   })
 }
