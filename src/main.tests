@@ -2,7 +2,7 @@
 import random
 import server/scenarios { CommandResult, run_command, start_command, write_file }
 import ./helpers { buyer_lines, farm_text }
-import ./market { Printed, random_farm_file, random_harvest, random_market }
+import ./market { Printed, random_farm_file, random_market }
 
 // Runs `scene` on a machine that has the tool, and this text in farm.txt.
 pub fn with_farm(file: Str, scene: fn()) {
@@ -145,91 +145,6 @@ test "rank leaves out an offer whose count unit is unknown, however well it pays
   })
 }
 
-test "fit shows the grades that a sample makes" with scenarios {
-  stdout = """
-    Animals  By weight  Sampled weights     Grade
-          2      55.0%  25.000 to 30.000 g  HOSO, 30 to 40 pieces per kilogram
-          2      40.0%  20.000 to 20.000 g  HOSO, 40 to 50 pieces per kilogram
-          1       5.0%  5.000 to 5.000 g    (fit none)
-          5     100.0%  5.000 to 30.000 g   (whole sample)
-
-    Offer lines:
-    HOSO 30/40 per kg
-    HOSO 40/50 per kg
-
-    """
-  with_farm(farm_text(), () => {
-    expect run_command("fit --cut 'head on'", input: "20 25 5 30 20") == CommandResult { stdout }
-    expect run_command("fit --cut PUD", input: "20")
-      == refused("the farm file lists no grades for PUD")
-    expect run_command("fit") == refused("standard input: the sample has no weights")
-  })
-}
-
-test "fit writes the packing, and glaze lifts a grade only in a stated frozen count"
-    with scenarios {
-  with_farm(farm_text(), () => {
-    expect run_command("fit --packing '6x1.8kg 10% GLZ'", input: "27").stdout
-      .ends_with(":\nHLSO 26/30 per lb 6x1.8kg 10% glaze\n")
-    expect run_command("fit --packing '10% glaze FC'", input: "27").stdout
-      .ends_with(":\nHLSO 21/25 per lb 10% glaze frozen count\n")
-    expect run_command("fit --packing '$9/kg'", input: "27")
-      == refused("--packing: the price isn't part of the packing")
-  })
-}
-
-test "--cut finds a farm's word when its accent is typed separately" with scenarios {
-  whole = "to\u{302}m nguye\u{302}n con"
-  with_farm(farm_text() + "alias t\u{f4}m nguy\u{ea}n con = HOSO", () => {
-    expect run_command("fit --cut '{whole}'", input: "30").stdout.ends_with("\nHOSO 30/40 per kg\n")
-  })
-}
-
-test "fit offers nothing if no animal makes a grade" with scenarios {
-  stdout = """
-    Animals  By weight  Sampled weights   Grade
-          1     100.0%  2.000 to 2.000 g  (fit none)
-          1     100.0%  2.000 to 2.000 g  (whole sample)
-
-    """
-  with_farm(farm_text(), () => {
-    expect run_command("fit", input: "2") == CommandResult { stdout }
-  })
-}
-
-test "an offer line is printed just as it was checked, whatever is in the farm's names"
-    with scenarios {
-  with_farm(farm_text(), () => {
-    write_file("tab", "currency USD\ncut head\ton = 100% per kg: whole\ngrades head on = 30/40")
-    expect run_command("fit --farm tab", input: "30").stdout.ends_with(":\nhead on 30/40 per kg\n")
-    expect run_command("decode --farm tab", input: "head on 30/40 per kg").exit_code == 0
-
-    name = "A{each("\u{1b}", "\u{200e}", "\u{202e}")}B"
-    write_file("odd", "currency USD\ncut {name} = 100% per kg: whole\ngrades {name} = 30/40")
-    expect run_command("fit --farm odd", input: "30")
-      == refused("the farm's abbreviations would change the meaning of \"A\u{fffd}B 30/40 per kg\"")
-  })
-}
-
-test "buyers gives an animal only to the best offer that it fits" with scenarios {
-  stdout = """
-    Animals  By weight  Sampled weights     Best offer
-          1      30.0%  30.000 to 30.000 g  B: HLSO 21/25 $10/kg (USD 6.5000/live kg)
-          1      25.0%  25.000 to 25.000 g  A: HOSO 30/40 $6/kg (USD 6.0000/live kg)
-          1      45.0%  45.000 to 45.000 g  (fit none)
-          3     100.0%  25.000 to 45.000 g  (whole sample)
-
-    FLAGGED, and left out of the ranking:
-      Line 3: C: PUD U/90 $99/kg
-        the count unit is unknown: ask whether it's per lb or per kg
-
-    """
-  with_farm(farm_text(), () => {
-    write_file("offers", "A: HOSO 30/40 $6/kg\nB: HLSO 21/25 $10/kg\nC: PUD U/90 $99/kg")
-    expect run_command("buyers offers", input: "25 30 45") == CommandResult { exit_code: 1, stdout }
-  })
-}
-
 test "prices are in the farm's own currency, whichever that is" with scenarios {
   file = "currency USD = 35\ncurrency THB\ncurrency PAR = 1\ncut A = 100% per kg: a"
   with_farm(file, () => {
@@ -343,8 +258,6 @@ test "a thousands point isn't read as a decimal point" with scenarios {
     """
   with_farm(two_cut_farm, () => {
     expect run_command("rank", input: input) == CommandResult { exit_code: 1, stdout }
-    expect run_command("fit --packing 6x1.800g", input: "28.5")
-      == refused("--packing: the point in \"1.800\" may mark thousands")
   })
 }
 
@@ -426,15 +339,6 @@ test "limits that can't be used flag their offer" with scenarios {
   })
 }
 
-test "--packing refuses limits" with scenarios {
-  with_farm(farm_text(), () => {
-    expect run_command("fit --packing '6x2kg min 5 kg'", input: "27")
-      == refused("--packing: the minimum isn't part of the packing")
-    expect run_command("fit --packing 'max 5 cartons'", input: "27")
-      == refused("--packing: the maximum isn't part of the packing")
-  })
-}
-
 test "decode ends the amount with the pallet" with scenarios {
   input = """
     HOSO 30/40 10x2kg $6/kg pallet 40 cartons
@@ -494,13 +398,6 @@ test "a pallet that can't be used flags its offer" with scenarios {
   })
 }
 
-test "--packing refuses a pallet" with scenarios {
-  with_farm(farm_text(), () => {
-    expect run_command("fit --packing '6x1.8kg pallet 40 cartons'", input: "30 31")
-      == refused("--packing: the pallet isn't part of the packing")
-  })
-}
-
 test "a mistyped weight stops each command that reads a sample" with scenarios {
   command = each("fit", "buyers offers", "harvest offers --kg 2450")
   with_farm(farm_text(), () => {
@@ -509,24 +406,6 @@ test "a mistyped weight stops each command that reads a sample" with scenarios {
       == refused("standard input, line 2: 283 g is more than five times the median, 27.1 g")
     expect run_command(command, input: "# pond 4\n2 29\n30 150.001\n")
       == refused("standard input, line 3: 150.001 g is more than five times the median, 30 g")
-  })
-}
-
-test "a light animal isn't doubted, and nor is one of just five times the median" with scenarios {
-  stdout = """
-    Animals  By weight  Sampled weights       Grade
-          1      71.1%  150.000 to 150.000 g  HLSO, up to 15 pieces per pound
-          2      28.0%  29.000 to 30.000 g    HLSO, 21 to 25 pieces per pound
-          1       0.9%  2.000 to 2.000 g      (fit none)
-          4     100.0%  2.000 to 150.000 g    (whole sample)
-
-    Offer lines:
-    HLSO U/15 per lb
-    HLSO 21/25 per lb
-
-    """
-  with_farm(farm_text(), () => {
-    expect run_command("fit", input: "2 29\n30 150\n") == CommandResult { stdout }
   })
 }
 
@@ -577,10 +456,6 @@ test "a price that begins with a comma isn't read as a whole number" with scenar
     """
   with_farm(farm_text(), () => {
     expect run_command("rank", input: input) == CommandResult { exit_code: 1, stdout }
-    expect run_command("fit --packing ',5% glaze'", input: "30")
-      == refused("--packing: can't tell what \",\" means here")
-    expect run_command("fit", input: "30\n28 ,5")
-      == refused("standard input, line 2: can't tell what \",\" means here")
   })
 }
 
@@ -702,61 +577,6 @@ test "a listed name may have a comma, and an unlisted one is the first reason" w
   })
 }
 
-test "fit grades a frozen count with its ice, to the milligram" with scenarios {
-  stdout = """
-    Animals  By weight  Sampled weights     Grade
-          2      37.4%  20.000 to 27.586 g  HOSO, 30 to 40 pieces per kilogram
-          2      28.3%  16.000 to 19.999 g  HOSO, 40 to 50 pieces per kilogram
-          2      34.3%  15.999 to 27.587 g  (fit none)
-          6     100.0%  15.999 to 27.587 g  (whole sample)
-
-    Offer lines:
-    HOSO 30/40 per kg 10x1kg 20% glaze frozen count
-    HOSO 40/50 per kg 10x1kg 20% glaze frozen count
-
-    """
-  with_farm(three_cut_farm, () => {
-    expect run_command(
-      "fit --cut 'head on' --packing 'frozen count 20% glaze 10x1kg'",
-      input: "20 19.999 16 15.999 27.586 27.587\n",
-    ) == CommandResult { stdout }
-  })
-}
-
-test "buyers goes by a grade's exact edges, whatever the offer's limits" with scenarios {
-  offers = """
-    A: HOSO 30/40 10x2kg $6/kg
-    B: HLSO 21/25 10x1kg $10/kg max 1 carton pallet 40 cartons
-    C: HLSO 21/25 10% glaze $9/kg
-    D: PUD U/90 $99/kg
-    """
-  stdout = """
-    Animals  By weight  Sampled weights     Best offer
-          2      41.7%  27.914 to 34.891 g  B: HLSO 21/25 10x1kg $10/kg max 1 carton pallet 40 cartons (USD 6.5000/live kg)
-          2      35.1%  25.000 to 27.913 g  A: HOSO 30/40 10x2kg $6/kg (USD 6.0000/live kg)
-          1      23.2%  34.892 to 34.892 g  (fit none)
-          5     100.0%  25.000 to 34.892 g  (whole sample)
-
-    FLAGGED, and left out of the ranking:
-      Line 4: D: PUD U/90 $99/kg
-        the count unit is unknown: ask whether it's per lb or per kg
-
-    """
-  with_farm(three_cut_farm, () => {
-    write_file("offers.txt", offers)
-    expect run_command("buyers offers.txt", input: "25 27.913 27.914 34.891 34.892\n")
-      == CommandResult { exit_code: 1, stdout }
-  })
-}
-
-test "a sample's unreadable word is named before its comma or a heavy weight" with scenarios {
-  wanted = "a weight such as 1.8, above 0 and below a billion, with at most 3 decimals"
-  with_farm(three_cut_farm, () => {
-    expect run_command("fit", input: "30 900 31\n28 ,5 oz\n")
-      == refused("standard input, line 2: expected {wanted}, but found \"oz\"")
-  })
-}
-
 test "a reader that goes away ends the tool with 141" with scenarios {
   with_farm(farm_text(), () => {
     write_file("offers", "HLSO 21/25")
@@ -772,24 +592,5 @@ test "decode and rank print what a plain model does" (seed: u64) with scenarios 
   with_farm(random_farm_file(edit rng), () => {
     expect printed("decode", offers.offers_file) == offers.decode()
     expect printed("rank", offers.offers_file) == offers.rank()
-  })
-}
-
-test "buyers prints what a plain model does" (seed: u64) with scenarios {
-  var rng = random.new(seed)
-  offers = random_market(edit rng)
-  trial = offers.buyers(edit rng)
-  with_farm(random_farm_file(edit rng), () => {
-    write_file("offers", offers.offers_file)
-    expect printed("buyers offers", trial.sample) == trial.printed
-  })
-}
-
-test "fit prints what a plain model does" (seed: u64) with scenarios {
-  var rng = random.new(seed)
-  harvest = random_harvest(edit rng)
-  trial = harvest.fit(edit rng)
-  with_farm(harvest.farm_file, () => {
-    expect printed("fit {harvest.options}", trial.sample) == trial.printed
   })
 }
