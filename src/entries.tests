@@ -1,10 +1,11 @@
 import random
 import unicode
 import ./farm_file { parse_farm }
-import ./helpers { example_farm, farm_text, random_invisible }
+import ./helpers {
+  example_farm, example_farm_plus, farm_listing, flagged_for, random_invisible, reading_by,
+  reading_of,
+}
 import ./market { random_parts }
-
-fn reading_of(text: Str) -> Reading { read_entries(example_farm(), text)[0].reading }
 
 test "a buyer's name is passed over" {
   expect reading_of("{each("Nord A/S 2", "PD Seafoods", "X")}: HLSO 21/25") is :offer(_)
@@ -15,7 +16,7 @@ test "glaze before a colon isn't taken for a name" {
   expect reading_of(line) is :offer(found) and found.packing.glaze == 20
 }
 
-test "nor is anything else that changes the figures" {
+test "a basis, a unit or a currency before a colon isn't taken for a name" {
   head = each("NW", "FC")
   expect reading_of("{head}: HLSO 21/25 10% glaze") == reading_of("HLSO 21/25 10% glaze {head}")
   expect reading_of("{each("Acme (per kg)", "per catty", "EUR")}: HLSO 21/25 @9/kg")
@@ -28,7 +29,7 @@ test "a count unit before the colon is never dropped with the name" {
   expect reading_of("{head}: HLSO 21/25 @9/kg") is :unreadable(_)
 }
 
-test "nor is a unit that the program doesn't know" {
+test "an unknown unit after a slash is never dropped with the name" {
   head = each("Acme /catty", "Acme/catty", "/catty", "Acme pcs/block", "A/S/catty", "A/500", "A /")
   expect reading_of("{head}: HLSO 21/25 @9/kg") is :unreadable(_)
 }
@@ -53,7 +54,7 @@ test "a name may have initials, a date or a word that sets no figure" {
   expect reading_of("{name}: HLSO 21/25 @9/kg") == reading_of("HLSO 21/25 @9/kg")
 }
 
-test "a date, a U or a name that has a grade in it is still passed over" {
+test "a date, a U or a name that has a grade in it is passed over" {
   name = each("7/1/2027", "1/7/27", "2027-01-07", "U", "7-11 Foods", "PD Seafoods 7/1/2027")
   expect reading_of("{name}: HLSO 21/25 @9/kg") == reading_of("HLSO 21/25 @9/kg")
 }
@@ -156,13 +157,9 @@ test "ordinary names in any script are passed over" {
 
 test "a doubtful name is passed over once the farm file has it as a term" {
   name = each("Oz Seafoods", "J. G. Smith", "Smith/Jones", "Acme (UK)", "Pound & Sons")
-  listed = parse_farm(farm_text() + "term {name} = a buyer")
+  listed = example_farm_plus("term {name} = a buyer")
   expect not is_passed_over(example_farm(), name)
   expect is_passed_over(listed, name) and not is_passed_over(listed, "{name} (pounds)")
-}
-
-fn farm_listing(names: [Text]) -> Farm {
-  parse_farm(farm_text() + names.map(name => "buyer {name}\n").join(""))
 }
 
 // Most of these mean something in an offer or in the farm file.
@@ -192,7 +189,7 @@ test "a listed name never changes what its offer means, or gets it flagged" (see
   for name in names {
     line = random_parts(edit rng).join(" ")
     expect reading_of(line) is :offer(_)
-    expect read_entries(listing, "{retyped(edit rng, name)}: {line}")[0].reading == reading_of(line)
+    expect reading_by(listing, "{retyped(edit rng, name)}: {line}") == reading_of(line)
   }
 }
 
@@ -203,7 +200,7 @@ test "once buyers are listed, every other line is read whole" (seed: u64) {
   other = random_name(edit rng)
   for head in ["", name, other, "{name} Ltd {other}", "{other} {name} Ltd", "{name}Ltd"] {
     line = "{head}: {random_parts(edit rng).join(" ")}"
-    match read_entries(listing, line)[0].reading {
+    match reading_by(listing, line) {
       :offer(found) => expect shorthand.read_offer(example, line) == found
       :unreadable(_) => expect shorthand.read_offer(example, line) fails _
     }
@@ -221,23 +218,20 @@ test "a flag blames the name only if it has an unknown word, and the line can't 
     (": HLSO", "no grade is given"),
   )
   listing = farm_listing(["Acme Ltd"])
-  expect read_entries(listing, line)[0].reading == :unreadable(reason)
-  expect read_entries(listing, "21/25 per catty: HLSO")[0].reading
-    is :offer(Offer { count_unit: none, .. })
+  expect reading_by(listing, line) == :unreadable(reason)
+  expect reading_by(listing, "21/25 per catty: HLSO") is :offer(Offer { count_unit: none, .. })
 }
-
-fn flagged_for(c: Char) -> Reading { :unreadable("can't tell what \"{c}\" means here") }
 
 test "wherever an invisible character goes, the offer is flagged or means the same" (seed: u64) {
   var rng = random.new(seed)
-  joining = parse_farm(farm_text() + "alias up\u{200c}to = max")
+  joining = example_farm_plus("alias up\u{200c}to = max")
   parts = random_parts(edit rng)
     .map(part => if rng.chance(0.5) { part.replace("max", "up\u{200c}to") } else { part })
   line = "{rng.choice(["", "Acme "]) else never}{parts[0]}: {parts[1..].join(" ")}"
-  plain = read_entries(joining, line)[0].reading
+  plain = reading_by(joining, line)
   for (at, _) in unicode.char_indices(line) {
     marked = "{line[..at]}{random_invisible(edit rng)}{line[at..]}"
-    reading = read_entries(joining, marked)[0].reading
+    reading = reading_by(joining, marked)
     expect reading is :unreadable(_) or reading == plain
   }
 }
@@ -259,20 +253,20 @@ test "the first invisible character after the name is the reason, whatever else 
 }
 
 test "an unlisted buyer is a reason before an invisible character is" {
-  expect read_entries(farm_listing(["Acme"]), "Nord: HOSO \u{200e}30/40")[0].reading
+  expect reading_by(farm_listing(["Acme"]), "Nord: HOSO \u{200e}30/40")
     == :unreadable("\"Nord\" isn't a listed buyer")
 }
 
 test "an invisible character may be part of a farm's word" {
-  joining = parse_farm(farm_text() + "alias up\u{200c}to = max")
+  joining = example_farm_plus("alias up\u{200c}to = max")
   line = "50 cartons: HOSO 30/40 10x2kg"
-  expect read_entries(joining, "up\u{200c}to {line}")[0].reading == reading_of("max {line}")
-  expect read_entries(joining, "up\u{200c}to \u{200e}{line}")[0].reading == flagged_for('\u{200e}')
+  expect reading_by(joining, "up\u{200c}to {line}") == reading_of("max {line}")
+  expect reading_by(joining, "up\u{200c}to \u{200e}{line}") == flagged_for('\u{200e}')
 }
 
 test "a limit isn't taken for a name because only the farm's word has an invisible character" {
   word = each("\u{200e}upto", "up\u{200c}to", "upto\u{200e}")
-  marked = parse_farm(farm_text() + "alias {word} = max")
+  marked = example_farm_plus("alias {word} = max")
   expect not is_passed_over(marked, "{each("", "\u{200e}")}upto 50 cartons")
   expect is_passed_over(marked, "Upto Foods")
 }
@@ -293,14 +287,14 @@ test "a comma only separates parts, unless it could begin a number" (seed: u64) 
     }
 
     for start in ["", "\u{200e}", "Acme:"] {
-      expect read_entries(listing, "{start},{tail} {head}")[0].reading == wanted
+      expect reading_by(listing, "{start},{tail} {head}") == wanted
     }
 
-    expect read_entries(listing, "{head} IQF,{tail}")[0].reading == reading_of("{head} IQF {tail}")
+    expect reading_by(listing, "{head} IQF,{tail}") == reading_of("{head} IQF {tail}")
   }
 }
 
-test "such a comma is the reason only if there's no other" {
+test "a comma that could begin a number is the reason only if there's no other" {
   expect reading_of("HOSO 30/40 ,95 USD/lb jumbo")
     == :unreadable("can't tell what \"jumbo\" means here")
   expect reading_of("30/40 ,95 USD/lb") == :unreadable("no cut is given")
@@ -308,7 +302,7 @@ test "such a comma is the reason only if there's no other" {
   expect reading_of("HOSO 30/40 ,5% glaze") == flagged_for(',')
 }
 
-test "such a comma is passed over only in a listed name" {
+test "a comma that could begin a number is passed over only in a listed name" {
   name = each("Acme ,5 Ltd", "Acme max ,50 cartons", "Acme max \u{200e},\u{200e}50 cartons")
   expect reading_of("{name}: HOSO 30/40") == flagged_for(',')
   expect is_passed_over(farm_listing([name]), name)
@@ -321,21 +315,20 @@ test "an accented letter makes the same word, however it's typed" {
     if joined == apart or not unicode.is_letter(c) { continue }
     for (defined, typed) in [(joined, apart), (apart, joined)] {
       file = "currency USD\ncut HOSO = 100% per kg: whole\nalias {defined} = max\n"
-      expect read_entries(parse_farm(file), "{typed} 5 cartons: HOSO 30/40 1x2kg")[0].reading
-          is :offer(found)
+      expect reading_by(parse_farm(file), "{typed} 5 cartons: HOSO 30/40 1x2kg") is :offer(found)
         and found.limits.maximum is some(:cartons(5))
       expect parse_farm(file + "term {typed} = again") fails _
     }
   }
 }
 
-test "an accent still counts, but its order among others and its letter's case don't" {
-  accented = parse_farm(farm_text() + "alias l\u{1ed9}t = PUD\nalias \u{1f0} = PUD")
+test "an accent counts in a word, but its order among others and its letter's case don't" {
+  accented = example_farm_plus("alias l\u{1ed9}t = PUD\nalias \u{1f0} = PUD")
   for word in ["lo\u{323}\u{302}t", "lo\u{302}\u{323}t", "L\u{d4}\u{323}T", "J\u{30c}"] {
-    expect read_entries(accented, "{word} 30/40")[0].reading == reading_of("PUD 30/40")
+    expect reading_by(accented, "{word} 30/40") == reading_of("PUD 30/40")
   }
 
-  expect read_entries(accented, "{each("lot", "lo\u{302}t")} 30/40")[0].reading is :unreadable(_)
+  expect reading_by(accented, "{each("lot", "lo\u{302}t")} 30/40") is :unreadable(_)
 }
 
 test "how an accent is typed doesn't decide what's a name" {

@@ -1,5 +1,6 @@
 import random { Rng }
 import unicode
+import ./entries { Reading, read_entries }
 import ./farm { Farm }
 import ./farm_file { parse_farm }
 import ./measures { Count }
@@ -14,6 +15,18 @@ pub fn example_farm() -> Farm {
 }
 
 pub fn buyer_lines(names: [Text]) -> Text { names.map(name => "buyer {name}\n").join("") }
+
+// The example farm, with more lines at the end of its file.
+pub fn example_farm_plus(lines: Str) -> Farm { parse_farm(farm_text() + lines) }
+
+pub fn farm_listing(names: [Text]) -> Farm { example_farm_plus(buyer_lines(names)) }
+
+// How a farm reads one offer.
+pub fn reading_by(farm: Farm, line: Str) -> Reading { read_entries(farm, line)[0].reading }
+
+pub fn reading_of(line: Str) -> Reading { reading_by(example_farm(), line) }
+
+pub fn flagged_for(c: Char) -> Reading { :unreadable("can't tell what \"{c}\" means here") }
 
 // Any character of Unicode's class Cf.
 pub fn random_invisible(edit rng: Rng) -> Char {

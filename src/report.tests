@@ -1,6 +1,5 @@
 import ./entries { read_entries }
-import ./farm_file { parse_farm }
-import ./helpers { farm_text }
+import ./helpers { example_farm_plus }
 import ./ranking { rank }
 
 // Tries each kind of reason that quotes an offer, in both of the places that print one.
@@ -15,7 +14,7 @@ fn expect_quoted_as(farm: Farm, c: Char, shown: Str) {
 }
 
 test "a reason shows every format character by its code, and visible ones as they are" {
-  listing = parse_farm(farm_text() + "buyer Acme")
+  listing = example_farm_plus("buyer Acme")
   for code in 0..=0x10ffff {
     c = Char.of(u32(code)) else continue
     if unicode.category(c) is :format {

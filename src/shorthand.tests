@@ -1,6 +1,5 @@
 import random
-import ./farm_file { parse_farm }
-import ./helpers { example_farm, farm_text }
+import ./helpers { example_farm, example_farm_plus }
 import ./market { random_parts }
 import ./measures { Thousandths }
 import ./offer { Basis }
@@ -140,7 +139,7 @@ test "a price with a minus sign isn't read as positive" {
 }
 
 test "a dash only separates parts, unless it's the sign of the price" (seed: u64) {
-  dashing = parse_farm(farm_text() + "alias – = -\nalias − = -")
+  dashing = example_farm_plus("alias – = -\nalias − = -")
   var rng = random.new(seed)
   parts = random_parts(edit rng)
   dash = rng.choice(["-", "–", "−"]) else never
@@ -197,7 +196,7 @@ test "just the prices and packs in grams with three decimals that end in 0 are f
 }
 
 test "an alias doesn't hide a point that may mark thousands" {
-  aliasing = parse_farm(farm_text() + "alias gr = g\nalias usual = 6x1.800g")
+  aliasing = example_farm_plus("alias gr = g\nalias usual = 6x1.800g")
   expect read_packing(aliasing, each("6x1.800gr", "usual")) fails Unreadable {
     reason: "the point in \"1.800\" may mark thousands",
   }

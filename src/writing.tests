@@ -1,5 +1,4 @@
-import ./farm_file { parse_farm }
-import ./helpers { example_farm, farm_text }
+import ./helpers { example_farm, example_farm_plus, reading_by }
 import ./measures { CountUnit }
 import ./offer { Packing }
 import ./shorthand { read_offer }
@@ -23,7 +22,7 @@ test "any grade and packing can be written, and reads back the same" (
 }
 
 test "a line that an alias would change isn't written" {
-  odd = parse_farm(farm_text() + "alias HLSO 21 = HOSO 21")
+  odd = example_farm_plus("alias HLSO 21 = HOSO 21")
   expect offer_line(odd, read_offer(odd, "21/25 HLSO")) fails Unreadable { .. }
 }
 
@@ -35,12 +34,12 @@ test "a line reads back the same with a list of buyers, even one that has the li
   base = read_offer(example, "HLSO 1/2")
   wanted = Offer { ..base, grade, packing: Packing { ..packing, terms: [] } }
   line = offer_line(example, wanted)
-  listing = parse_farm(farm_text() + "buyer HLSO\nbuyer {line}")
+  listing = example_farm_plus("buyer HLSO\nbuyer {line}")
   expect offer_line(listing, wanted) == line
-  expect read_entries(listing, line)[0].reading == :offer(wanted)
+  expect reading_by(listing, line) == :offer(wanted)
 }
 
 test "a line whose start would pass for a listed buyer isn't written" {
-  odd = parse_farm(farm_text() + "cut A:HLSO = 50% per lb: a cut\nbuyer A")
+  odd = example_farm_plus("cut A:HLSO = 50% per lb: a cut\nbuyer A")
   expect offer_line(odd, read_offer(odd, "A:HLSO 21/25")) fails Unreadable { .. }
 }
