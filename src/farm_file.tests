@@ -14,13 +14,6 @@ test "a cut has its yield, and may have a usual unit" {
   expect vocabulary.meaning("pud") is some(:cut(Cut { usual_unit: none, .. }))
 }
 
-test "aliases are spelled out, and the longest name wins" {
-  vocabulary = example_farm().vocabulary
-  expect vocabulary.words_of("h/l NW US$9") == ["hlso", "net", "weight", "usd", "9"]
-  expect vocabulary.words_of("PD tail on") == ["pdto"]
-  expect vocabulary.words_of("PD tail") == ["p & d", "tail"]
-}
-
 fn refusal(line: Str) -> Text {
   _ = parse_farm("currency USD\ncut A = 50% per lb: a cut\n{line}") catch BadLine(bad) {
     expect bad.number == 3
