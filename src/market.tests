@@ -605,9 +605,9 @@ pub fn Market.harvest(self, edit rng: Rng, kilograms: Int) -> Trial {
 }
 
 // A farm with grades for each cut that has a unit, and the cut and packing to grade a pond for.
-pub type Harvest { grades: List<Goods>, pub readonly farm_file: Text, pub readonly options: Text }
+pub type Grading { grades: List<Goods>, pub readonly farm_file: Text, pub readonly options: Text }
 
-pub fn random_harvest(edit rng: Rng) -> Harvest {
+pub fn random_grading(edit rng: Rng) -> Grading {
   var products = Product.all.filter(product => product.usual_unit is not none)
   rng.shuffle(edit products)
   product = pick(edit rng, products)
@@ -624,7 +624,7 @@ pub fn random_harvest(edit rng: Rng) -> Harvest {
 
   var options = "--packing '{carton.parts(edit rng).join(" ")}'"
   if product != products[0] { options += " --cut {product.code}" }
-  Harvest { grades, farm_file: file, options }
+  Grading { grades, farm_file: file, options }
 }
 
 fn Goods.offer_line(self) -> Text {
@@ -638,7 +638,7 @@ fn Goods.offer_line(self) -> Text {
   line
 }
 
-pub fn Harvest.fit(self, edit rng: Rng) -> Trial {
+pub fn Grading.fit(self, edit rng: Rng) -> Trial {
   // The largest shrimp come first, and of two grades that end alike, the narrower.
   outlets = @grades
     .sorted_by(goods => (goods.counts.high, goods.counts.high - goods.counts.low))

@@ -3,7 +3,7 @@ import random
 import server/scenarios { CommandResult, run_command, write_file }
 import ../helpers { farm_text }
 import ../main { printed, refused, three_cut_farm, two_cut_farm, with_farm }
-import ../market { random_harvest }
+import ../market { random_grading }
 
 test "fit shows the grades that a sample makes" with scenarios {
   stdout = """
@@ -152,9 +152,9 @@ test "a sample's unreadable word is named before its comma or a heavy weight" wi
 
 test "fit prints what a plain model does" (seed: u64) with scenarios {
   var rng = random.new(seed)
-  harvest = random_harvest(edit rng)
-  trial = harvest.fit(edit rng)
-  with_farm(harvest.farm_file, () => {
-    expect printed("fit {harvest.options}", trial.sample) == trial.printed
+  grading = random_grading(edit rng)
+  trial = grading.fit(edit rng)
+  with_farm(grading.farm_file, () => {
+    expect printed("fit {grading.options}", trial.sample) == trial.printed
   })
 }

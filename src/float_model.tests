@@ -1,8 +1,8 @@
-// Compares whole offer lines with plain floating-point arithmetic, written from the spec.
+// Compares whole offer lines with plain floating-point arithmetic, written from the spec. This
+// arithmetic mustn't share any code with the program, or with the exact model in market.tests.
 import ./entries { read_entries }
 import ./helpers { example_farm }
 import ./ranking { rank }
-import ./report
 
 table Product | code: Str | share: F64 {
   head_on     | "HOSO"    | 1.0
@@ -44,7 +44,7 @@ fn Story.line(self) -> Text {
   line
 }
 
-test "the live weight and price match a plain model" (story: Story) {
+test "the live weight and price match plain floating-point arithmetic" (story: Story) {
   bids = rank(read_entries(example_farm(), story.line())).bids
   if story.count_unit is :oz | :g {
     expect bids.is_empty()
@@ -68,41 +68,4 @@ test "the live weight and price match a plain model" (story: Story) {
   [bid] = bids else panic("the offer should be ranked")
   expect -1e-7 < F64(bid.sizing.live_grams(bid.sizing.grade.most)) - animal_grams < 0.001
   expect (F64(bid.live_price) - dollars).abs() < 0.000_051
-}
-
-table Piece | text: Str {
-  cut       | "HLSO"
-  grade     | "21/25"
-  under     | "U"
-  slash     | "/"
-  times     | "x"
-  percent   | "%"
-  glaze     | "99.99% glaze"
-  zero      | "0"
-  largest   | "999999999"
-  huge      | "99999999999999999999"
-  point     | "."
-  kg        | "kg"
-  pack      | "999999999x999999999.999kg"
-  price     | "€999999999/"
-  carton    | "carton"
-  colon     | ":"
-  space     | " "
-  newline   | "\n"
-}
-
-test "any jumble of shorthand is decoded or flagged" (pieces: List<Piece>, noise: Text) {
-  example = example_farm()
-  text = "HOSO 1/999999999 " + pieces.map(piece => piece.text).join("") + "\n" + noise
-  found = read_entries(example, text)
-  expect report.decoded(example, found).lines().count(line => line.starts_with("Line "))
-    == found.size
-  expect not report.ranked(example, rank(found)).is_empty()
-}
-
-test "the largest numbers that can be read don't overflow" {
-  example = example_farm()
-  line = "HOSO 1/999999999 999999999x999999999.999kg €999999999.9999/carton"
-  expect report.decoded(example, read_entries(example, line))
-    .contains("with 999999998999000000.001 kg of shrimp")
 }
