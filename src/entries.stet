@@ -1,7 +1,7 @@
 // A file of offers, one to a line, and why any of them is flagged. An offer's flag is the first of
 // these that applies:
 //
-// 1. Its buyer isn't listed.
+// 1. Its buyer isn't listed, and the line can't be read with that name in it.
 // 2. It has a stray invisible character. A later reason would puzzle someone who can't see that.
 // 3. Its shorthand can't be read.
 // 4. Its count unit is unknown.
@@ -57,8 +57,7 @@ fn read_line(farm: Farm, text: Str) -> Offer {
     fail Unreadable { reason: "\"{single_spaced(name)}\" isn't a listed buyer" }
   }
 
-  // Only a listed name is trusted to have such a comma. An offer with no figures keeps its own
-  // flag.
+  // Only a listed name is trusted to have such a comma. A flag for the figures comes before it.
   refuse_leading_comma(if farm.buyers.is_empty() { text } else { unnamed }) catch e {
     if has_figures(offer) { fail e }
   }
@@ -100,8 +99,7 @@ fn has_figures(offer: Offer) -> Bool {
 // Whether `decode` shows the entry with no flag.
 pub fn Entry.is_fully_decoded(self) -> Bool { @reading is :offer(offer) and has_figures(offer) }
 
-// An entry that has no flag, with all that's needed to compare its offer with others and to serve
-// it.
+// An entry that has no flag, with all that's needed to rank its offer and to serve it.
 pub data Bid {
   line: Int,
   text: Text,
