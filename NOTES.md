@@ -24,7 +24,6 @@
 - An unknown word, or a part that's given twice, flags the whole offer.
 - A count unit is unknown if neither the line nor the cut has one, or if the line names one that isn't
   the pound or the kilogram.
-- `10% glaze` is a tenth of the glazed weight.
 - A line with no glaze has none. One that says `frozen count` or `gross weight` must state its glaze.
 - A dash separates parts, as in `HLSO - $9/kg` and `HLSO-$9/kg`. But one that touches only the price,
   as in `HLSO -$9/kg` or `HLSO;-$9/kg`, is a minus sign, and flags the offer.
@@ -33,8 +32,8 @@
   flagged, and the offer takes nothing.
 - A flag gives the first of these reasons that applies: an unlisted buyer, an invisible character,
   shorthand that can't be read, an unknown count unit, a price that's too large to work out, a comma
-  that could begin a number, and a missing price. `decode` shows both the count unit and the price
-  if both are at fault. Any reason writes each invisible character by its code.
+  that could begin a number, and, except in `decode`, a missing price. `decode` flags both the count unit
+  and the price if both are at fault. Any reason writes each invisible character by its code.
 
 ### Buyers' names
 - A listed name is a name even if it's also a word of the farm's: after `buyer HOSO`, the line

@@ -48,6 +48,17 @@ pub fn printed(arguments: Str, input: Str) -> Printed {
   }
 }
 
+const readme: [u8] = embed "../README.md"
+const example_files = embed "../examples/"
+
+test "README.md's example prints what it shows" with scenarios {
+  command = each("rank offers.txt", "harvest offers.txt pond.txt --kg 5000")
+  with_farm(farm_text(), () => {
+    for (name, contents) in example_files { write_file("./{name}", contents) }
+    expect readme.contains("$ shrimp {command}\n{run_command(command).stdout}```")
+  })
+}
+
 test "prices are in the farm's own currency, whichever that is" with scenarios {
   file = "currency USD = 35\ncurrency THB\ncurrency PAR = 1\ncut A = 100% per kg: a"
   with_farm(file, () => {
